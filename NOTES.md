@@ -1,0 +1,13 @@
+# Notes
+
+## Open questions about the spec
+- **What "depends on" an unanswered agent?** We take the narrow reading. A group's wave depends on every service that it reaches. Its membership is in doubt only if a member is unanswered, or if it both reaches an unanswered agent and is reached by one, since those two may call each other unseen. So a group can be finished and still have no wave.
+- **Can a group have one service?** We say yes, since every service has to move in some wave. It has a cycle only if it calls itself.
+
+## Rules that must always hold
+1. Two services share a finished group exactly when each can reach the other through calls.
+2. Nobody is told to move a service before one that it calls. A group's wave comes after those of all the groups that it calls.
+3. A result that depends on an unanswered agent is marked incomplete, and one that doesn't is still given.
+4. Every step of a sample cycle is a real call inside its group, and a finished group that has a cycle shows one.
+5. Lost, late or repeated messages and crashes can delay the plan, but never change it.
+6. An agent is told only its own callers and callees, and learns the rest from their messages.
