@@ -1,0 +1,91 @@
+// The true calls between services, read from text. Only the simulation holds this, and it tells
+// each agent just its own part.
+
+// A service's number, which is its position in the sorted names. Agents use it as their label.
+pub type Service = Size
+
+pub data Diagram {
+  names: List<Text>,
+  // Both have a list for each service, in ascending order and without repeats.
+  callees: List<List<Service>>,
+  callers: List<List<Service>>,
+}
+
+pub data BadLine { number: Int, problem: Problem }
+
+pub table Problem | message: Str {
+  missing_name    | "a service's name is missing"
+  several_names   | "expected NAME or NAME -> CALLEE, CALLEE, with no spaces in a name"
+  unprintable     | "a name has a character that can't be printed"
+}
+
+// One line of the text.
+data Entry { caller: Text, callees: List<Text> }
+
+// Reads lines such as "payments -> ledger, fraud". A # begins a comment.
+pub fn parse(text: Str) -> Diagram {
+  var entries = List<Entry>()
+  for index, line in text.lines() {
+    (content, _) = line.cut('#')
+    if content.is_blank() { continue }
+    entry = parse_entry(content) catch problem { fail BadLine { number: index + 1, problem } }
+    entries.push(entry)
+  }
+
+  var names = entries.flat_map(entry => entry.callees + [entry.caller])
+  names.sort()
+  names.dedup()
+
+  var calls = List<(Service, Service)>()
+  for entry in entries {
+    caller = position(names, entry.caller) else panic("every caller was named")
+    for name in entry.callees {
+      calls.push((caller, position(names, name) else panic("every callee was named")))
+    }
+  }
+
+  Diagram.of(names, calls)
+}
+
+// `names` are sorted, and `calls` are pairs of a caller and a callee.
+pub fn Diagram.of(take names: List<Text>, take calls: List<(Service, Service)>) -> Diagram {
+  calls.sort()
+  calls.dedup()
+  var callees = List.filled(names.size, List<Service>())
+  var callers = List.filled(names.size, List<Service>())
+  for (caller, callee) in calls {
+    callees[caller].push(callee)
+    callers[callee].push(caller)
+  }
+
+  Diagram { names, callees, callers }
+}
+
+pub fn Diagram.find(self, name: Str) -> Service? { position(@names, name) }
+
+fn position(sorted_names: [Text], name: Str) -> Service? {
+  at = sorted_names.partition_point(other => other < name)
+  if sorted_names.get(at) is some(found) and found == name { at } else { none }
+}
+
+fn parse_entry(content: Str) -> Entry {
+  (before, after) = content.cut_text("->")
+  caller = parse_name(before)
+  if after is some(list) and not list.is_blank() {
+    return Entry { caller, callees: list.split(',').map(part => parse_name(part)) }
+  }
+
+  Entry { caller, callees: [] }
+}
+
+fn parse_name(part: Str) -> Text {
+  name = part.trim()
+  if name.is_empty() { fail Problem.missing_name }
+  if name.contains("->") { fail Problem.several_names }
+  for char in name.chars {
+    if char.is_space() or char == ',' { fail Problem.several_names }
+    if char.is_unsafe_to_print() { fail Problem.unprintable }
+  }
+
+  name
+}

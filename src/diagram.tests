@@ -1,0 +1,28 @@
+test "services are numbered by name, and each call is known at both ends" {
+  expect parse("web -> pay, accounts\npay -> accounts\nalone\n") == Diagram {
+    names: ["accounts", "alone", "pay", "web"],
+    callees: [[], [], [0], [0, 2]],
+    callers: [[2, 3], [], [3], []],
+  }
+}
+
+test "order, repeats, spacing and comments don't matter" {
+  expect parse("# the bank\r\n\r\nb->\r\n a\t-> c ,b,c # twice\na -> b") == parse("a -> b, c")
+}
+
+expect parse("").names.is_empty()
+expect parse("a -> a").callers == [[0]]
+expect parse("b -> d").find("d") == 1
+expect parse("b -> d").find("c") is none
+expect parse("b -> d").find("e") is none
+
+expect parse("a\n\n-> b") fails BadLine { number: 3, problem: :missing_name }
+expect parse("a -> b,") fails BadLine { number: 1, problem: :missing_name }
+expect parse("a -> b c") fails BadLine { number: 1, problem: :several_names }
+expect parse("a, b -> c") fails BadLine { number: 1, problem: :several_names }
+expect parse("a->b->c") fails BadLine { number: 1, problem: :several_names }
+expect parse("a -> \u{1b}[2J") fails BadLine { number: 1, problem: :unprintable }
+
+test "any text is read or refused, and never panics" (text: Text) {
+  _ = parse(text) catch _ { return }
+}
