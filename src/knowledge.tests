@@ -10,7 +10,7 @@ fn exchange(edit agents: List<Knowledge>, caller: Service, callee: Service) {
   from_caller = copy agents[caller]
   from_callee = copy agents[callee]
   agents[callee].learn_from_caller(from_caller)
-  agents[caller].learn_from_callee(from_callee)
+  _ = agents[caller].learn_from_callee(from_callee)
 }
 
 // What each agent knows once labels have had time to cross every call between answering agents.

@@ -45,3 +45,13 @@ pub fn Model.group(self, service: Int) -> List<Size> {
 pub fn Model.group_depends_on(self, service: Int, silent: [Size]) -> Bool {
   silent.any(other => @reaches(service, other)) and silent.any(other => @reaches(other, service))
 }
+
+// The first wave that's after those of all the groups that the service's group reaches.
+pub fn Model.wave(self, service: Int) -> Int {
+  below = @services().filter(other => @reaches(service, other) and not @reaches(other, service))
+  1 + (below.map(other => @wave(other)).max() else 0)
+}
+
+pub fn Model.wave_depends_on(self, service: Int, silent: [Size]) -> Bool {
+  silent.any(other => @reaches(service, other))
+}

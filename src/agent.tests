@@ -1,0 +1,75 @@
+import ./diagram { Diagram }
+import ./model { Call, Model, Small, diagram_of }
+
+fn fresh(truth: Diagram, service: Service) -> Agent {
+  Agent(service, truth.callers[service], truth.callees[service])
+}
+
+// The agents, once they've had time to tell their neighbors everything.
+fn settled(truth: Diagram, silent: Service? = none) -> List<Agent> {
+  var agents = List.filled_by(truth.names.size, service => fresh(truth, service))
+  for _ in 0..4 * agents.size {
+    for from in 0..agents.size {
+      said = copy agents[from].knowledge
+      for to in agents[from].neighbors() {
+        if silent != from and silent != to { agents[to].learn(said) }
+      }
+    }
+  }
+
+  agents
+}
+
+fn waves(text: Str) -> List<Int?> {
+  settled(diagram.parse(text)).map(agent => agent.knowledge.wave())
+}
+
+expect waves("a") == [1]
+expect waves("a -> a") == [1]
+expect waves("a -> b, c\nb -> c") == [3, 2, 1]
+
+// One member's calls hold back the whole group.
+expect waves("a -> b\nb -> c\nc -> a, d\nd -> e") == [3, 3, 3, 2, 1]
+
+test "a service gets its wave exactly when it doesn't reach a silent agent" (
+  calls: List<Call>,
+  quiet: Small?,
+) {
+  truth = diagram_of(calls)
+  model = Model(truth)
+  silent = model.services().filter(service => quiet == service)
+  for service, agent in settled(truth, silent.first()) {
+    if silent.has(service) { continue }
+    expected: Int? = if model.wave_depends_on(service, silent) { none } else { model.wave(service) }
+    expect agent.knowledge.wave() == expected
+  }
+}
+
+// `hear` delivers anything that was ever said, however stale, to anyone, even a stranger.
+type Step = hear(to: Small, message: u8) | round | crash(Small)
+
+test "no order of messages and crashes gives a wrong wave" (calls: List<Call>, steps: List<Step>) {
+  truth = diagram_of(calls)
+  model = Model(truth)
+  expected = model.services().map(service => model.wave(service))
+  var agents = model.services().map(service => fresh(truth, service))
+  var said = agents.map(agent => agent.knowledge)
+  for step in steps {
+    match step {
+      :hear(to, message) => agents[to].learn(said[Int(message) % said.size])
+      :crash(service) => agents[service] = fresh(truth, service)
+      :round => {
+        latest = agents.map(agent => agent.knowledge)
+        for edit agent in agents {
+          for message in latest { agent.learn(message) }
+        }
+
+        said.extend(latest)
+      }
+    }
+
+    for service, agent in agents {
+      if agent.knowledge.wave() is some(wave) { expect wave == expected[service] }
+    }
+  }
+}
