@@ -56,6 +56,11 @@ pub fn Knowledge.wave(self) -> Int? {
   if is_final { @earliest_wave } else { none }
 }
 
+// A measure that grows whenever anything is learned.
+pub fn Knowledge.amount(self) -> Int {
+  @downstream.count() + @upstream.count() + @counted.count() + @earliest_wave
+}
+
 fn intersection(a: BitSet, b: BitSet) -> BitSet {
   var both = copy a
   both.retain_all(b)

@@ -24,3 +24,5 @@ pub fn Labels.merge(edit self, other: Labels) {
 }
 
 pub fn Labels.is_complete(self) -> Bool { @heard.has_all(@named) }
+
+pub fn Labels.count(self) -> Int { @named.count() + @heard.count() }
