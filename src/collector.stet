@@ -1,0 +1,49 @@
+// Gathers the agents' reports, and decides when to stop waiting. It knows how many services there
+// are, but none of their calls, and it never tells an agent anything.
+import ./knowledge { Knowledge }
+import ./node { Snapshot, Tick }
+
+pub type Collector {
+  patience: Int,  // How many ticks without progress it waits before it gives up.
+  entries: List<Entry?>,
+  progress_at: Tick = 0,
+  without_wave: Int,  // How many agents haven't reported one.
+}
+
+data Entry { best: Frozen<Snapshot>, heard_at: Tick }
+
+pub fn Collector.new(service_count: Size, patience: Int) -> Collector {
+  Collector { patience, entries: List.filled(service_count, none), without_wave: service_count }
+}
+
+// Keeps each agent's best report. A later one may say less, if the agent has crashed since.
+pub fn Collector.receive(edit self, report: Frozen<Snapshot>, now: Tick) {
+  service = report.knowledge.service
+  if edit @entries[service] is some(entry) {
+    entry.heard_at = now
+    if report.taken_at == entry.best.taken_at { return }
+    if rank(report.knowledge) <= rank(entry.best.knowledge) { return }
+    if entry.best.knowledge.wave() is not none { @without_wave += 1 }
+  }
+
+  if report.knowledge.wave() is not none { @without_wave -= 1 }
+  @entries[service] = Entry { best: report, heard_at: now }
+  @progress_at = now
+}
+
+pub fn Collector.is_done(self, now: Tick) -> Bool {
+  @without_wave == 0 or now - @progress_at >= @patience
+}
+
+// Each agent's best report, or none if it's unanswered. If the collector had to give up, that goes
+// for any agent that was silent for the second half of the wait, since it may be the cause.
+pub fn Collector.answers(self, now: Tick) -> List<Frozen<Snapshot>?> {
+  @entries.map(slot => {
+    entry = try slot
+    if @without_wave == 0 or now - entry.heard_at <= @patience / 2 { entry.best } else { none }
+  })
+}
+
+fn rank(knowledge: Knowledge) -> (Bool, Bool, Int) {
+  (knowledge.wave() is not none, knowledge.is_group_finished(), knowledge.amount())
+}
