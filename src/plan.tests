@@ -1,0 +1,57 @@
+import ./diagram
+import ./gossip { fresh, settled }
+
+fn report_of(knowledge: Knowledge) -> Frozen<Snapshot>? {
+  Frozen.of(Snapshot { taken_at: 0, knowledge })
+}
+
+// Every agent's report, where a silent one never said anything to anyone.
+fn reports_of(text: Str, silent: Service? = none) -> List<Frozen<Snapshot>?> {
+  var reports = settled(diagram.parse(text), silent).map(agent => report_of(agent.knowledge))
+  if silent is some(service) { reports[service] = none }
+  reports
+}
+
+fn placed(take members: List<Service>, wave: Int) -> Group {
+  Group { members, is_finished: true, wave, waiting_for: [] }
+}
+
+fn waiting(take members: List<Service>, is_finished: Bool, take causes: List<Service>) -> Group {
+  Group { members, is_finished, wave: none, waiting_for: causes }
+}
+
+expect Plan([]).is_complete()
+
+test "groups come in order of their waves, and then of their names" {
+  plan = Plan(reports_of("a -> b\nb -> c\nc -> b, e\nd"))
+  expect plan.is_complete()
+  expect plan.groups == [placed([3], 1), placed([4], 1), placed([1, 2], 2), placed([0], 3)]
+}
+
+test "a silent agent holds up its callers' waves, and nothing else" {
+  plan = Plan(reports_of("a -> b\nb -> a, c\nc -> d", silent: 2))
+  expect not plan.is_complete()
+  expect plan == Plan { groups: [placed([3], 1), waiting([0, 1], true, [2])], unanswered: [2] }
+}
+
+test "a group with a silent member isn't finished" {
+  expect Plan(reports_of("a -> b\nb -> a, c\nc -> a", silent: 2)).groups
+    == [waiting([0, 1], false, [2])]
+}
+
+test "a plan with an unanswered agent isn't complete, even if nothing calls it" {
+  expect not Plan(reports_of("a -> b", silent: 0)).is_complete()
+}
+
+test "an agent that passed on its wave but never reported still holds up its callers" {
+  var reports = reports_of("a -> b\nb -> c\nc -> b")
+  reports[1] = none
+  expect Plan(reports).groups == [waiting([0], true, [1]), waiting([2], false, [1])]
+}
+
+test "a member whose report is out of date leaves its group unfinished" {
+  text = "a -> b\nb -> a"
+  var reports = reports_of(text)
+  reports[1] = report_of(fresh(diagram.parse(text), 1).knowledge)
+  expect Plan(reports).groups == [waiting([0], false, []), waiting([1], false, [])]
+}
