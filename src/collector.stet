@@ -1,6 +1,5 @@
 // Gathers the agents' reports, and decides when to stop waiting. It knows how many services there
 // are, but none of their calls, and it never tells an agent anything.
-import ./knowledge { Knowledge }
 import ./node { Snapshot, Tick }
 
 pub type Collector {
@@ -16,13 +15,12 @@ pub fn Collector.new(service_count: Size, patience: Int) -> Collector {
   Collector { patience, entries: List.filled(service_count, none), without_wave: service_count }
 }
 
-// Keeps each agent's best report. A later one may say less, if the agent has crashed since.
+// Keeps each agent's best report, which may not be the last to arrive.
 pub fn Collector.receive(edit self, report: Frozen<Snapshot>, now: Tick) {
   service = report.knowledge.service
   if edit @entries[service] is some(entry) {
     entry.heard_at = now
-    if report.taken_at == entry.best.taken_at { return }
-    if rank(report.knowledge) <= rank(entry.best.knowledge) { return }
+    if report.version <= entry.best.version { return }
     if entry.best.knowledge.wave() is not none { @without_wave += 1 }
   }
 
@@ -42,8 +40,4 @@ pub fn Collector.answers(self, now: Tick) -> List<Frozen<Snapshot>?> {
     entry = try slot
     if @without_wave == 0 or now - entry.heard_at <= @patience / 2 { entry.best } else { none }
   })
-}
-
-fn rank(knowledge: Knowledge) -> (Bool, Bool, Int) {
-  (knowledge.wave() is not none, knowledge.is_group_finished(), knowledge.amount())
 }

@@ -10,12 +10,11 @@ fn finished_caller() -> Agent {
   caller
 }
 
-fn Collector.hear(edit self, agent: Agent, now: Tick) {
-  @receive(Frozen.of(Snapshot { taken_at: now, knowledge: agent.knowledge }), now)
-}
+fn Collector.hear(edit self, agent: Agent, now: Tick) { @receive(Snapshot.of(agent), now) }
 
-fn Collector.report_times(self, now: Tick) -> List<Int?> {
-  @answers(now).map(answer => answer?.taken_at)
+fn Collector.holds(self, now: Tick, expected: [Agent?]) -> Bool {
+  @answers(now).map(answer => answer?.version)
+    == expected.map(slot => slot.map(agent => agent.knowledge.amount()))
 }
 
 expect Collector(0, patience: 10).is_done(0)
@@ -26,7 +25,7 @@ test "it's done as soon as every agent has reported a wave, however long ago" {
   collector.hear(waiting_caller(), 2)
   expect not collector.is_done(9)
   collector.hear(finished_caller(), 10)
-  expect collector.is_done(10) and collector.report_times(10) == [10, 1]
+  expect collector.is_done(10) and collector.holds(10, [finished_caller(), callee()])
 }
 
 test "one agent's wave doesn't count twice" {
@@ -34,15 +33,15 @@ test "one agent's wave doesn't count twice" {
   collector.hear(better, 1)
   better.learn(waiting_caller().knowledge)
   collector.hear(better, 2)
-  expect not collector.is_done(2) and collector.report_times(2) == [none, 2]
+  expect not collector.is_done(2) and collector.holds(2, [none, better])
 }
 
-test "a report from after a crash doesn't replace a better one, and isn't progress" {
+test "a late report doesn't replace a better one, and isn't progress" {
   var collector = Collector(2, patience: 10)
   collector.hear(finished_caller(), 1)
   collector.hear(waiting_caller(), 8)
   expect not collector.is_done(10)
-  expect collector.is_done(11) and collector.report_times(11) == [1, none]
+  expect collector.is_done(11) and collector.holds(11, [finished_caller(), none])
 }
 
 test "an agent that has gone quiet is unanswered" {
@@ -50,5 +49,5 @@ test "an agent that has gone quiet is unanswered" {
   collector.hear(callee(), 1)
   collector.hear(waiting_caller(), 2)
   collector.hear(waiting_caller(), 7)
-  expect collector.is_done(12) and collector.report_times(12) == [2, none]
+  expect collector.is_done(12) and collector.holds(12, [waiting_caller(), none])
 }

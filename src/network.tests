@@ -1,17 +1,13 @@
-import ./node { Message }
-
 // Sends 1,000 numbered packets at tick 0, and returns the numbers that arrive at ticks 0 to 5.
 fn arrivals(faults: Faults) -> List<List<Int>> {
   var network = Network(faults, random.new(1))
-  for number in 0..1000 {
-    network.send(:to_agent(0, Message { from: 1, started_at: 0, body: :received(number) }), 0)
-  }
+  for number in 0..1000 { network.send(:to_agent(0, :receipt(1, number)), 0) }
 
   List.filled_by(6, now => network.take_arrivals(now).map(packet => number_of(packet)))
 }
 
 fn number_of(packet: Packet) -> Int {
-  :to_agent(_, Message { body: :received(number), .. }) = packet else panic("it was altered")
+  :to_agent(_, :receipt(_, number)) = packet else panic("it was altered")
   number
 }
 

@@ -1,6 +1,6 @@
 // Service 0 calls service 1.
-fn caller(now: Tick = 0) -> Node { Node(Agent(0, callers: [], callees: [1]), now) }
-fn callee(now: Tick = 0) -> Node { Node(Agent(1, callers: [0], callees: []), now) }
+fn caller() -> Node { Node(Agent(0, callers: [], callees: [1])) }
+fn callee() -> Node { Node(Agent(1, callers: [0], callees: [])) }
 
 // What a node sends to its one neighbor at this tick.
 fn Node.sends(edit self, now: Tick) -> Message? {
@@ -31,7 +31,7 @@ test "news goes out at once, and a repeat isn't news" {
   _ = a.tick(0)
   from_b = b.labels(0)
   _ = a.reply(from_b)
-  expect a.labels(1).body is :labels(snapshot) and snapshot.knowledge.wave() == 2
+  expect a.labels(1) is :labels(snapshot) and snapshot.knowledge.wave() == 2
   _ = a.reply(from_b)
   expect a.tick(2).is_empty()
 }
@@ -45,21 +45,17 @@ test "a receipt for older labels doesn't stop the retries" {
   expect a.sends(1 + retry_interval) is not none
 }
 
-test "a neighbor that crashed is told again, even if its old receipt comes late" {
+test "a restarted node sends what it had confirmed but not yet passed on" {
   var a = caller(), b = callee()
+  _ = a.receive(b.reply(a.labels(0)))
   _ = a.reply(b.labels(0))
-  receipt = b.reply(a.labels(1))
-  _ = a.receive(receipt)
-  expect a.sends(10) is none
-
-  b = callee(now: 11)
-  _ = a.reply(b.labels(11))
-  _ = a.receive(receipt)
-  _ = a.receive(b.reply(a.labels(20)))
-  expect a.sends(30) is none
+  a = Node(a.saved())
+  expect a.labels(1) is :labels(snapshot) and snapshot.knowledge.wave() == 2
 }
 
-test "a stranger is ignored" {
-  var a = caller(), stranger = Node(Agent(2, callers: [0], callees: []), 0)
-  expect a.receive(stranger.labels(0)) is none
+test "a stranger's labels teach it nothing" {
+  var a = caller(), stranger = Node(Agent(2, callers: [0], callees: []))
+  _ = a.tick(0)
+  _ = a.receive(stranger.labels(0))
+  expect a.tick(1).is_empty()
 }

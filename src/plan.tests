@@ -1,13 +1,12 @@
+import ./agent { Agent }
 import ./diagram
 import ./gossip { fresh, settled }
 
-fn report_of(knowledge: Knowledge) -> Frozen<Snapshot>? {
-  Frozen.of(Snapshot { taken_at: 0, knowledge })
-}
+fn report_of(agent: Agent) -> Frozen<Snapshot>? { Snapshot.of(agent) }
 
 // Every agent's report, where a silent one never said anything to anyone.
 fn reports_of(text: Str, silent: Service? = none) -> List<Frozen<Snapshot>?> {
-  var reports = settled(diagram.parse(text), silent).map(agent => report_of(agent.knowledge))
+  var reports = settled(diagram.parse(text), silent).map(agent => report_of(agent))
   if silent is some(service) { reports[service] = none }
   reports
 }
@@ -52,6 +51,6 @@ test "an agent that passed on its wave but never reported still holds up its cal
 test "a member whose report is out of date leaves its group unfinished" {
   text = "a -> b\nb -> a"
   var reports = reports_of(text)
-  reports[1] = report_of(fresh(diagram.parse(text), 1).knowledge)
+  reports[1] = report_of(fresh(diagram.parse(text), 1))
   expect Plan(reports).groups == [waiting([0], false, []), waiting([1], false, [])]
 }

@@ -1,0 +1,97 @@
+// Runs an agent for each service on the simulated network, and crashes some of them as it goes.
+import random
+import ./agent { Agent }
+import ./collector { Collector }
+import ./diagram { Diagram, Service }
+import ./network { Faults, Network, Percent, Ticks }
+import ./node { Node, Tick }
+import ./plan { Plan }
+
+const max_downtime = 10
+
+pub data Scenario {
+  seed: Int = 0,
+  faults: Faults = Faults {},
+  crashes: Percent = 0.0,             // Each agent's chance of a crash in each tick.
+  stops: Map<Service, Tick> = Map(),  // The agents that die for good, and when.
+  patience: Ticks = 200,
+}
+
+pub data Outcome { plan: Plan, ticks: Int, sent: Int, lost: Int, crashes: Int }
+
+type Machine = running(Node) | down(saved: Agent, until: Tick) | dead
+
+type Simulation {
+  machines: List<Machine>,
+  network: Network,
+  collector: Collector,
+  crash_rng: random.Rng,
+  crashes: Int = 0,
+  now: Tick = 0,
+}
+
+// The same diagram and scenario always give the same outcome.
+pub fn run(truth: Diagram, scenario: Scenario) -> Outcome {
+  // This is the only use of the true calls: each agent is told those of its own service.
+  machines = List.filled_by(truth.names.size, service => {
+    Machine.running(Node(Agent(service, truth.callers[service], truth.callees[service])))
+  })
+
+  var simulation = Simulation {
+    machines,
+    network: Network(scenario.faults, random.stream(scenario.seed, 0)),
+    collector: Collector(truth.names.size, scenario.patience),
+    crash_rng: random.stream(scenario.seed, 1),
+  }
+
+  while not simulation.collector.is_done(simulation.now) {
+    simulation.crash_and_restart(scenario)
+    simulation.send()
+    simulation.now += 1
+    simulation.deliver()
+  }
+
+  Outcome {
+    plan: Plan(simulation.collector.answers(simulation.now)),
+    ticks: simulation.now,
+    sent: simulation.network.sent,
+    lost: simulation.network.lost,
+    crashes: simulation.crashes,
+  }
+}
+
+fn Simulation.crash_and_restart(edit self, scenario: Scenario) {
+  for service, stop_at in scenario.stops {
+    if stop_at == @now { @machines[service] = :dead }
+  }
+
+  for edit machine in @machines {
+    match machine {
+      :down(saved, until) => if until == @now { machine = :running(Node(saved)) }
+      :running(node) => if @crash_rng.chance(scenario.crashes / 100.0) {
+        machine = :down(node.saved(), until: @now + @crash_rng.between(1, max_downtime))
+        @crashes += 1
+      }
+      :dead => {}
+    }
+  }
+}
+
+fn Simulation.send(edit self) {
+  for edit machine in @machines {
+    if edit machine is :running(node) {
+      for packet in take node.tick(@now) { @network.send(packet, @now) }
+    }
+  }
+}
+
+fn Simulation.deliver(edit self) {
+  for packet in take @network.take_arrivals(@now) {
+    match packet {
+      :to_collector(report) => @collector.receive(report, @now)
+      :to_agent(to, message) => if edit @machines[to] is :running(node) {
+        if node.receive(message) is some(reply) { @network.send(reply, @now) }
+      }
+    }
+  }
+}

@@ -1,0 +1,142 @@
+import graph
+import ./model { Call, Model, Small, diagram_of }
+import ./plan { Group }
+
+fn stormy(seed: Int) -> Scenario {
+  Scenario {
+    seed,
+    faults: Faults { loss: 40.0, repeats: 20.0, max_delay: 12 },
+    crashes: 2.0,
+    patience: 500,
+  }
+}
+
+// What has to hold of any plan, however little of it could be finished.
+fn expect_safe(truth: Diagram, found: Plan) {
+  model = Model(truth)
+  listed = found.groups.flat_map(group => group.members) + found.unanswered
+  expect listed.sorted() == model.services()
+
+  var waves = Map<Service, Int>()
+  for group in found.groups {
+    whole = model.group(group.members[0])
+    expect group.members.all(member => whole.has(member))
+    if group.is_finished { expect group.members == whole }
+    if group.wave is some(wave) {
+      expect group.is_finished and wave == model.wave(whole[0])
+      for member in group.members { waves[member] = wave }
+    }
+  }
+
+  // Whoever follows the plan from the top never moves a service without all that it calls.
+  var moved = Set<Service>()
+  for group in found.groups.filter(each_group => each_group.wave is not none) {
+    moved.extend(group.members)
+    for member in group.members {
+      for callee in truth.callees[member] {
+        expect moved.has(callee)
+        expect group.members.has(callee) or waves[callee] < waves[member]
+      }
+    }
+  }
+}
+
+test "losses, delays, repeats and crashes don't change the plan" (calls: List<Call>, seed: Int) {
+  truth = diagram_of(calls)
+  found = run(truth, stormy(seed)).plan
+  expect_safe(truth, found)
+  expect found.is_complete()
+  expect found == run(truth, Scenario {}).plan
+}
+
+test "exactly what depends on a silent agent is incomplete" (
+  calls: List<Call>,
+  quiet: Small,
+  also_quiet: Small,
+  seed: Int,
+) {
+  truth = diagram_of(calls)
+  model = Model(truth)
+  silent = model.services().filter(service => service == quiet or service == also_quiet)
+  found =
+    run(truth, Scenario { ..stormy(seed), stops: Map.of(silent, service => (service, 0)) }).plan
+  expect_safe(truth, found)
+  expect found.unanswered == silent
+  for group in found.groups {
+    first = group.members[0]
+    expect group.is_finished == not model.group_depends_on(first, silent)
+    expect (group.wave is none) == model.wave_depends_on(first, silent)
+    expect group.waiting_for.is_empty() == (group.wave is not none)
+    expect group.waiting_for.all(cause => silent.has(cause))
+  }
+}
+
+type Early = Int where 0 <= it <= 60
+
+test "an agent that dies partway is named as the cause of all that's incomplete" (
+  calls: List<Call>,
+  victim: Small,
+  stop_at: Early,
+  seed: Int,
+) {
+  truth = diagram_of(calls)
+  stops = Map.of_pairs([(Service(victim), Int(stop_at))])
+  found = run(truth, Scenario { ..stormy(seed), stops }).plan
+  expect_safe(truth, found)
+  expect found.is_complete() or found.unanswered == [victim]
+  for group in found.groups {
+    expect (group.wave is not none) == group.waiting_for.is_empty()
+  }
+}
+
+type Tenths = Int where 0 <= it <= 10
+
+test "a plan is safe whatever the faults, and however soon the collector gives up" (
+  calls: List<Call>,
+  seed: Int,
+  loss: Tenths,
+  crashes: Tenths,
+  patience: Early,
+  stops: List<(Small, Early)>,
+) {
+  truth = diagram_of(calls)
+  scenario = Scenario {
+    seed,
+    faults: Faults { loss: F64(10 * loss), repeats: 30.0, max_delay: 4 },
+    crashes: F64(crashes * crashes),
+    stops: Map.of(stops, ((service, at)) => (Service(service), Int(at))),
+    patience: u32(patience + 1),
+  }
+
+  expect_safe(truth, run(truth, scenario).plan)
+}
+
+// Labels for more than 64 services take several words, and long paths take many ticks.
+test "a larger bank gets the same plan through a storm" {
+  var rng = random.new(each(0..3)), calls = List<(Service, Service)>()
+  for service in 0..150 {
+    for _ in 0..2 {
+      calls.push((service, Service(rng.between(max(service - 20, 0), min(service + 4, 149)))))
+    }
+  }
+
+  truth = Diagram.of(List.filled_by(150, service => service.zero_pad(3)), calls)
+  outcome = run(truth, stormy(7))
+  expect outcome.lost > 0 and outcome.crashes > 0
+  expect outcome.plan.is_complete() and outcome.plan == run(truth, Scenario {}).plan
+  expect outcome.plan.groups.map(group => group.members).sorted()
+    == graph.strongly_connected_components(List.filled_by(150, at => Service(at)), calls)
+      .map(members => members.sorted())
+      .sorted()
+}
+
+test "nothing is claimed if every message is lost" {
+  found = run(diagram.parse("a -> b"), Scenario { faults: Faults { loss: 100.0 } }).plan
+  expect found == Plan { groups: [], unanswered: [0, 1] }
+}
+
+test "a seed repeats its run" {
+  truth = diagram.parse("a -> b\nb -> a")
+  expect run(truth, stormy(1)) == run(truth, stormy(1))
+  expect run(truth, stormy(1)) != run(truth, stormy(2))
+}
