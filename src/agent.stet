@@ -33,3 +33,12 @@ pub fn Agent.learn(edit self, neighbor: Knowledge) {
     if @unsettled.is_empty() { @knowledge.count_self() }
   }
 }
+
+// One call that stays inside the group, for the sample cycle. A call to itself is the last resort.
+pub fn Agent.next_in_group(self) -> Service? {
+  var inside = @knowledge.members()
+  inside.retain_all(@callees)
+  calls_itself = inside.remove(@knowledge.service)
+  if inside.first_from(0) is some(callee) { return callee }
+  if calls_itself { @knowledge.service } else { none }
+}

@@ -13,7 +13,7 @@ pub type Tick = Int
 pub const retry_interval = 5
 
 // What an agent knew at one time. A higher version from the same agent says more.
-pub data Snapshot { version: Int, knowledge: Knowledge }
+pub data Snapshot { version: Int, knowledge: Knowledge, next_in_group: Service? }
 
 pub type Message = labels(Frozen<Snapshot>) | receipt(from: Service, version: Int)
 pub type Packet = to_agent(Service, Message) | to_collector(Frozen<Snapshot>)
@@ -27,7 +27,11 @@ pub type Node {
 }
 
 pub fn Snapshot.of(agent: Agent) -> Frozen<Snapshot> {
-  Frozen.of(Snapshot { version: agent.knowledge.amount(), knowledge: agent.knowledge })
+  Frozen.of(Snapshot {
+    version: agent.knowledge.amount(),
+    knowledge: agent.knowledge,
+    next_in_group: agent.next_in_group(),
+  })
 }
 
 // Starts a node, for the first time or after a crash.

@@ -14,6 +14,7 @@ pub data Group {
   members: List<Service>,
   is_finished: Bool,  // If it isn't, these belong together, but there may be more.
   wave: Int?,
+  cycle: List<Service>?,       // Each calls the next, and the last calls the first.
   waiting_for: List<Service>,  // The unanswered agents that its members or its wave depend on.
 }
 
@@ -76,8 +77,20 @@ fn Answers.group(self, members: [Service]) -> Group {
     members,
     is_finished,
     wave: if has_wave { first.wave() } else { none },
+    cycle: @cycle_from(members[0]),
     waiting_for: @waiting_for(members, is_finished),
   }
+}
+
+// Follows one call from each service until it comes to one that it has passed.
+fn Answers.cycle_from(self, start: Service) -> List<Service>? {
+  var path = List<Service>(), passed = BitSet.new(), service = start
+  while passed.add(service) {
+    path.push(service)
+    service = try @reports[service]?.next_in_group
+  }
+
+  path.split_off(path.find(service) else panic("it was passed"))
 }
 
 fn Answers.waiting_for(self, members: [Service], is_finished: Bool) -> List<Service> {

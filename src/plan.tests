@@ -11,12 +11,17 @@ fn reports_of(text: Str, silent: Service? = none) -> List<Frozen<Snapshot>?> {
   reports
 }
 
+// The groups below are single services and pairs.
+fn sample(members: [Service]) -> List<Service>? {
+  if members.size == 2 { members } else { none }
+}
+
 fn placed(take members: List<Service>, wave: Int) -> Group {
-  Group { members, is_finished: true, wave, waiting_for: [] }
+  Group { members, is_finished: true, wave, cycle: sample(members), waiting_for: [] }
 }
 
 fn waiting(take members: List<Service>, is_finished: Bool, take causes: List<Service>) -> Group {
-  Group { members, is_finished, wave: none, waiting_for: causes }
+  Group { members, is_finished, wave: none, cycle: sample(members), waiting_for: causes }
 }
 
 expect Plan([]).is_complete()
@@ -54,3 +59,13 @@ test "a member whose report is out of date leaves its group unfinished" {
   reports[1] = report_of(fresh(diagram.parse(text), 1))
   expect Plan(reports).groups == [waiting([0], false, []), waiting([1], false, [])]
 }
+
+fn first_cycle(text: Str) -> List<Service>? { Plan(reports_of(text)).groups[0].cycle }
+
+expect first_cycle("a") is none
+expect first_cycle("a -> a") == [0]
+expect first_cycle("a -> a, b\nb -> a") == [0, 1]
+expect first_cycle("a -> c\nc -> b\nb -> a") == [0, 2, 1]
+
+// The walk from a enters a cycle that doesn't lead back to it.
+expect first_cycle("a -> b\nb -> c\nc -> b, d\nd -> a") == [1, 2]

@@ -1,6 +1,5 @@
 import graph
 import ./model { Call, Model, Small, diagram_of }
-import ./plan { Group }
 
 fn stormy(seed: Int) -> Scenario {
   Scenario {
@@ -22,6 +21,15 @@ fn expect_safe(truth: Diagram, found: Plan) {
     whole = model.group(group.members[0])
     expect group.members.all(member => whole.has(member))
     if group.is_finished { expect group.members == whole }
+    if group.cycle is some(cycle) {
+      expect cycle.size > 0 and Set.of(cycle).size == cycle.size
+      for at, service in cycle {
+        expect whole.has(service) and truth.callees[service].has(cycle[(at + 1) % cycle.size])
+      }
+    } else if group.is_finished {
+      expect whole.size == 1 and not truth.callees[whole[0]].has(whole[0])
+    }
+
     if group.wave is some(wave) {
       expect group.is_finished and wave == model.wave(whole[0])
       for member in group.members { waves[member] = wave }
