@@ -40,7 +40,7 @@ pub fn Node.new(take agent: Agent) -> Node {
 }
 
 // What a crash leaves behind.
-pub fn Node.saved(self) -> Agent { @agent }
+pub fn Node.saved(self) -> Agent { copy @agent }
 
 // Returns the reply, if the message needs one.
 pub fn Node.receive(edit self, message: Message) -> Packet? {

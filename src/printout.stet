@@ -1,0 +1,67 @@
+// Words a run's outcome for people.
+import ./diagram { Service }
+import ./plan { Group, Plan }
+import ./simulation { Outcome }
+
+pub fn plan_text(found: Plan, names: [Text]) -> Text {
+  var text = "", last_heading = ""
+  for index, group in found.groups {
+    heading = if group.wave is some(wave) { "Wave {wave}" } else { "Incomplete: no wave yet" }
+    if heading != last_heading { text.add("{heading}\n") }
+    last_heading = heading
+    text.add("  Group {index + 1}: {join(group.members, names, ", ")}\n")
+    for line in details(group, names) { text.add("    {line}\n") }
+  }
+
+  if not found.unanswered.is_empty() {
+    text.add("Unanswered: {join(found.unanswered, names, ", ")}\n")
+  }
+
+  text.add("{verdict(found, names.size)}\n")
+  text
+}
+
+pub fn traffic_line(outcome: Outcome) -> Text {
+  ticks = outcome.ticks.with_noun("tick", "ticks")
+  messages = outcome.sent.with_noun("message", "messages")
+  crashes = outcome.crashes.with_noun("crash", "crashes")
+  "Simulated {ticks}, {messages} ({outcome.lost.with_commas()} lost) and {crashes}."
+}
+
+fn details(group: Group, names: [Text]) -> List<Text> {
+  var lines = List<Text>()
+  if group.cycle is some(cycle) {
+    lines.push("cycle: {join(cycle + [cycle[0]], names, " -> ")}")
+  }
+
+  if group.wave is not none { return lines }
+
+  lines.push(
+    if group.is_finished { "members: finished" } else { "members: incomplete, there may be more" }
+  )
+  lines.push(
+    if group.waiting_for.is_empty() {
+      "waiting for: more time (see --patience)"
+    } else {
+      "waiting for: {join(group.waiting_for, names, ", ")}"
+    }
+  )
+
+  lines
+}
+
+fn verdict(found: Plan, service_count: Int) -> Text {
+  services = service_count.with_noun("service", "services")
+  if found.is_complete() {
+    groups = found.groups.size.with_noun("group", "groups")
+    waves = (found.groups.filter_map(group => group.wave).max() else 0).with_noun("wave", "waves")
+    return "Complete: {services} in {groups} and {waves}."
+  }
+
+  placed = found.groups.sum(group => if group.wave is none { 0 } else { group.members.size })
+  "Incomplete: {placed.with_commas()} of {services} placed in a wave."
+}
+
+fn join(services: [Service], names: [Text], separator: Str) -> Text {
+  services.map(service => names[service]).join(separator)
+}
