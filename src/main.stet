@@ -1,18 +1,38 @@
-// convoy [FILE]
+// convoy [OPTIONS] [FILE]
 //
 // Reads the true calls, runs an agent for each service, and prints the plan that they find.
 import cli
 import io
 import system
 import ./diagram { Diagram }
+import ./network { Faults, Percent, Ticks }
 import ./printout
 import ./simulation { Scenario }
 
 // Finds the services that must move together, and numbers their migration waves. FILE, or else
 // standard input, has lines such as "payments -> ledger, fraud".
-data Options { file: cli.File? }
+data Options {
+  file: cli.File?,
+  seed: Int = 1,            // the same seed repeats a run
+  loss: Percent = 10.0,     // the chance that a message is lost
+  repeats: Percent = 5.0,   // the chance that a message arrives twice
+  delay: Ticks = 2,         // the longest that a message takes
+  crashes: Percent = 2.0,   // each agent's chance of a crash in each tick
+  silent: List<Text>,       // an agent that never answers
+  stop: List<(Text, u32)>,  // an agent that dies for good at that tick
+  patience: Ticks = 200,    // give up after this long without progress
+}
 
-Options is cli.Cli { file as "FILE" }
+Options is cli.Cli {
+  file as "FILE",
+  loss as "--loss PERCENT",
+  repeats as "--repeats PERCENT",
+  delay as "--delay TICKS",
+  crashes as "--crashes PERCENT",
+  silent as "--silent NAME",
+  stop as "--stop NAME TICK",
+  patience as "--patience TICKS"
+}
 
 // The ways that a run can fail. Each one holds the message for the user.
 type Failure = bad_input(Text) | write_failed(Text)
@@ -25,10 +45,27 @@ fn read_diagram(file: cli.File?) -> Diagram {
   }
 }
 
+fn scenario(options: Options, truth: Diagram) -> Scenario {
+  var stops = Map<diagram.Service, Int>()
+  for (name, tick) in options.stop + options.silent.map(name => (name, u32(0))) {
+    service = truth.find(name) else fail Failure.bad_input("there's no service named {name}")
+    edit earliest = stops.get_or_insert(service, tick)
+    earliest = min(earliest, tick)
+  }
+
+  Scenario {
+    seed: options.seed,
+    faults: Faults { loss: options.loss, repeats: options.repeats, max_delay: options.delay },
+    crashes: options.crashes,
+    stops,
+    patience: options.patience,
+  }
+}
+
 // Returns the exit code, which says whether the plan is complete.
 fn run(options: Options) -> u8 {
   truth = read_diagram(options.file)
-  outcome = simulation.run(truth, Scenario {})
+  outcome = simulation.run(truth, scenario(options, truth))
   text = printout.plan_text(outcome.plan, truth.names)
   io.with_stdout(printer => printer(text)) catch e {
     fail Failure.write_failed("the output was cut short: {e.text()}")

@@ -67,3 +67,71 @@ test "a reader that goes away ends the tool with 141" with scenarios {
     expect process.wait_for_exit(1m) == 141
   })
 }
+
+test "faults don't change what's printed" (seed: u16) with scenarios {
+  with_tool(() => {
+    result = run_command("bank --seed {seed} --loss 50 --repeats 30 --delay 9 --crashes 5")
+    expect result.exit_code == 0 and result.stdout == bank_plan
+  })
+}
+
+test "faults are on unless they're turned off" with scenarios {
+  with_tool(() => {
+    usual = run_command("bank").stderr
+    expect not usual.contains("(0 lost)") and not usual.contains(" 0 crashes")
+    expect run_command("bank --loss 0 --crashes 0").stderr.ends_with("(0 lost) and 0 crashes.\n")
+  })
+}
+
+const plan_without_fraud = """
+  Wave 1
+    Group 1: archive
+      cycle: archive -> archive
+    Group 2: audit
+    Group 3: customers
+  Wave 2
+    Group 4: accounts, ledger
+      cycle: accounts -> ledger -> accounts
+    Group 5: login
+  Wave 3
+    Group 6: statements
+  Incomplete: no wave yet
+    Group 7: cards
+      members: incomplete, there may be more
+      waiting for: fraud
+    Group 8: mobile
+      members: finished
+      waiting for: fraud
+    Group 9: payments
+      members: incomplete, there may be more
+      waiting for: fraud
+    Group 10: web
+      members: finished
+      waiting for: fraud
+  Unanswered: fraud
+  Incomplete: 7 of 12 services placed in a wave.
+
+  """
+
+test "what depends on an unanswered agent is marked incomplete" with scenarios {
+  with_tool(() => {
+    option = each("--silent fraud", "--stop fraud 0", "--stop fraud 0 --stop fraud 900")
+    result = run_command("bank {option}")
+    expect result.exit_code == 1 and result.stdout == plan_without_fraud
+  })
+}
+
+test "an agent that dies after the plan is made changes nothing" with scenarios {
+  with_tool(() => {
+    expect run_command("bank --stop fraud 900").stdout == bank_plan
+  })
+}
+
+test "bad options are refused" with scenarios {
+  with_tool(() => {
+    expect run_command("bank --silent nobody") == refusal("there's no service named nobody")
+    option = each("--loss 101", "--loss NaN", "--crashes -1", "--delay 0", "--patience 0")
+    result = run_command("bank {option}")
+    expect result.exit_code == 2 and result.stdout == ""
+  })
+}
