@@ -1,0 +1,169 @@
+// Facts about paths and waves.
+part of truth
+
+pub proof fn reaches_itself(truth: Diagram, service: Int) {
+  claim reaches(truth, service, service)
+
+  has_path(truth, service, service, 0)
+}
+
+proof fn has_path(truth: Diagram, from: Int, to: Int, steps: Int) {
+  require reaches_within(truth, from, to, steps)
+  claim reaches(truth, from, to)
+
+  spec witness = Steps { count: steps }
+  prove reaches_within(truth, from, to, witness.count)
+}
+
+proof fn call_then_path(truth: Diagram, from: Int, next: Int, to: Int) {
+  require calls(truth, from, next), reaches(truth, next, to)
+  claim reaches(truth, from, to)
+  prove every steps: Steps {
+    if reaches_within(truth, next, to, steps.count) { reaches(truth, from, to) }
+  } by {
+    if next == to {
+      prove reaches_within(truth, next, to, 0)
+      has_path(truth, from, to, 1)
+    } else {
+      has_path(truth, from, to, steps.count + 1)
+    }
+  }
+}
+
+pub proof fn call_is_a_path(truth: Diagram, caller: Int, callee: Int) {
+  about calls(truth, caller, callee)
+  claim if calls(truth, caller, callee) { reaches(truth, caller, callee) }
+  reaches_itself(truth, callee)
+  if calls(truth, caller, callee) { call_then_path(truth, caller, callee, callee) }
+}
+
+proof fn paths_join_within(truth: Diagram, a: Int, b: Int, c: Int, steps: Int) {
+  require reaches_within(truth, a, b, steps), reaches(truth, b, c)
+  decreases steps
+  claim reaches(truth, a, c)
+
+  if a != b {
+    prove every next: Int {
+      if calls(truth, a, next) and reaches_within(truth, next, b, steps - 1) {
+        reaches(truth, a, c)
+      }
+    } by {
+      paths_join_within(truth, next, b, c, steps - 1)
+      call_then_path(truth, a, next, c)
+    }
+  }
+}
+
+pub proof fn paths_join(truth: Diagram, a: Int, b: Int, c: Int) {
+  about reaches(truth, a, b), reaches(truth, b, c)
+  claim if reaches(truth, a, b) and reaches(truth, b, c) { reaches(truth, a, c) }
+  prove every steps: Steps {
+    if reaches_within(truth, a, b, steps.count) and reaches(truth, b, c) { reaches(truth, a, c) }
+  } by {
+    paths_join_within(truth, a, b, c, steps.count)
+  }
+}
+
+// Whether no call on any path between two services crosses the set's edge, from `side` of it.
+pub spec fn never_crosses(truth: Diagram, set: BitSet, side: Bool, from: Int, to: Int) -> Bool {
+  every caller: Int, callee: Int {
+    if calls(truth, caller, callee)
+        and reaches(truth, from, caller)
+        and reaches(truth, callee, to)
+        and set.has(caller) == side {
+      set.has(callee) == side
+    }
+  }
+}
+
+proof fn stays_within(
+  truth: Diagram,
+  set: BitSet,
+  side: Bool,
+  from: Int,
+  at: Int,
+  to: Int,
+  steps: Int,
+) {
+  require never_crosses(truth, set, side, from, to), set.has(at) == side
+  require reaches(truth, from, at), reaches_within(truth, at, to, steps)
+  decreases steps
+  claim set.has(to) == side
+
+  if at != to {
+    prove every next: Int {
+      if calls(truth, at, next) and reaches_within(truth, next, to, steps - 1) {
+        set.has(to) == side
+      }
+    } by {
+      has_path(truth, next, to, steps - 1)
+      call_is_a_path(truth, at, next)
+      paths_join(truth, from, at, next)
+      stays_within(truth, set, side, from, next, to, steps - 1)
+    }
+  }
+}
+
+// A path can only get into or out of a set by some call.
+pub proof fn stays_on_its_side(truth: Diagram, set: BitSet, side: Bool, from: Int, to: Int) {
+  require reaches(truth, from, to), never_crosses(truth, set, side, from, to)
+  claim if set.has(from) == side { set.has(to) == side }
+
+  reaches_itself(truth, from)
+  prove every steps: Steps {
+    if reaches_within(truth, from, to, steps.count) and set.has(from) == side {
+      set.has(to) == side
+    }
+  } by {
+    stays_within(truth, set, side, from, from, to, steps.count)
+  }
+}
+
+pub proof fn can_move_later(truth: Diagram, service: Int, wave: Int, later: Int) {
+  decreases wave
+  claim if can_move_by(truth, service, wave) and wave <= later {
+    can_move_by(truth, service, later)
+  }
+
+  if can_move_by(truth, service, wave) and wave <= later {
+    prove every other: Int {
+      if reaches(truth, service, other) and not reaches(truth, other, service) {
+        can_move_by(truth, other, later - 1)
+      }
+    } by {
+      can_move_later(truth, other, wave - 1, later - 1)
+    }
+  }
+}
+
+pub proof fn callees_can_move_too(truth: Diagram, service: Int, other: Int, wave: Int) {
+  claim if can_move_by(truth, service, wave) and reaches(truth, service, other) {
+    can_move_by(truth, other, wave)
+  }
+
+  if can_move_by(truth, service, wave) and reaches(truth, service, other) {
+    prove every below: Int {
+      if reaches(truth, other, below) and not reaches(truth, below, other) {
+        can_move_by(truth, below, wave - 1)
+      }
+    } by {
+      paths_join(truth, service, other, below)
+      paths_join(truth, below, service, other)
+    }
+  }
+}
+
+// A service's wave is after that of any other group that it calls, however indirectly.
+pub proof fn callees_come_first(
+  truth: Diagram,
+  service: Int,
+  wave: Int,
+  other: Int,
+  other_wave: Int,
+) {
+  require is_wave(truth, service, wave), is_wave(truth, other, other_wave)
+  require reaches(truth, service, other), not reaches(truth, other, service)
+  claim other_wave < wave
+
+  can_move_later(truth, other, wave - 1, other_wave - 1)
+}

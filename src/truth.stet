@@ -1,0 +1,48 @@
+// The spec's words, as definitions for claims. None of this is built into the program.
+import bitset { BitSet }
+import ./diagram { Diagram }
+
+part proofs/truth
+
+pub spec fn calls(truth: Diagram, caller: Int, callee: Int) -> Bool {
+  0 <= caller < truth.callees.size and any listed in truth.callees[caller] { listed == callee }
+}
+
+spec data Steps { count: Int }
+
+spec fn reaches_within(truth: Diagram, from: Int, to: Int, steps: Int) -> Bool {
+  decreases steps
+
+  from == to
+    or (steps > 0 and any next: Int {
+      calls(truth, from, next) and reaches_within(truth, next, to, steps - 1)
+    })
+}
+
+// Whether a chain of calls, which may be empty, leads from one service to the other.
+pub spec fn reaches(truth: Diagram, from: Int, to: Int) -> Bool {
+  opaque
+  any steps: Steps { reaches_within(truth, from, to, steps.count) }
+}
+
+pub spec fn are_together(truth: Diagram, a: Int, b: Int) -> Bool {
+  reaches(truth, a, b) and reaches(truth, b, a)
+}
+
+// Whether a wave leaves enough earlier ones for all the other groups that the service reaches.
+pub spec fn can_move_by(truth: Diagram, service: Int, wave: Int) -> Bool {
+  opaque
+
+  decreases wave
+
+  wave >= 1 and every other: Int {
+    if reaches(truth, service, other) and not reaches(truth, other, service) {
+      can_move_by(truth, other, wave - 1)
+    }
+  }
+}
+
+// Whether this is the first wave in which the service can move.
+pub spec fn is_wave(truth: Diagram, service: Int, wave: Int) -> Bool {
+  can_move_by(truth, service, wave) and not can_move_by(truth, service, wave - 1)
+}
