@@ -46,3 +46,31 @@ pub spec fn can_move_by(truth: Diagram, service: Int, wave: Int) -> Bool {
 pub spec fn is_wave(truth: Diagram, service: Int, wave: Int) -> Bool {
   can_move_by(truth, service, wave) and not can_move_by(truth, service, wave - 1)
 }
+
+pub type Direction = downstream | upstream
+
+pub spec fn is_neighbor(truth: Diagram, direction: Direction, service: Int, other: Int) -> Bool {
+  match direction {
+    :downstream => calls(truth, service, other)
+    :upstream => calls(truth, other, service)
+  }
+}
+
+// Whether the list has just the service's callees, or just its callers.
+pub spec fn are_neighbors(
+  truth: Diagram,
+  direction: Direction,
+  service: Int,
+  listed: [Size],
+) -> Bool {
+  every other: Int {
+    is_neighbor(truth, direction, service, other) == any item in listed { item == other }
+  }
+}
+
+pub spec fn lies_toward(truth: Diagram, direction: Direction, service: Int, other: Int) -> Bool {
+  match direction {
+    :downstream => reaches(truth, service, other)
+    :upstream => reaches(truth, other, service)
+  }
+}

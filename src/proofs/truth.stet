@@ -2,6 +2,7 @@
 part of truth
 
 pub proof fn reaches_itself(truth: Diagram, service: Int) {
+  about reaches(truth, service, service)
   claim reaches(truth, service, service)
 
   has_path(truth, service, service, 0)
@@ -120,7 +121,10 @@ pub proof fn stays_on_its_side(truth: Diagram, set: BitSet, side: Bool, from: In
 }
 
 pub proof fn can_move_later(truth: Diagram, service: Int, wave: Int, later: Int) {
+  about can_move_by(truth, service, wave), can_move_by(truth, service, later)
+
   decreases wave
+
   claim if can_move_by(truth, service, wave) and wave <= later {
     can_move_by(truth, service, later)
   }
@@ -137,6 +141,7 @@ pub proof fn can_move_later(truth: Diagram, service: Int, wave: Int, later: Int)
 }
 
 pub proof fn callees_can_move_too(truth: Diagram, service: Int, other: Int, wave: Int) {
+  about can_move_by(truth, service, wave), reaches(truth, service, other)
   claim if can_move_by(truth, service, wave) and reaches(truth, service, other) {
     can_move_by(truth, other, wave)
   }
