@@ -1,8 +1,9 @@
 // The rules that the agent beside each service follows. It's told only its direct callers and
 // callees, and learns the rest from what they say.
 import bitset { BitSet }
-import ./diagram { Service }
+import ./diagram { Diagram, Service }
 import ./knowledge { Knowledge }
+import ./truth { are_neighbors, are_together, calls }
 
 pub type Agent {
   pub readonly knowledge: Knowledge,
@@ -11,7 +12,24 @@ pub type Agent {
   unsettled: BitSet,  // The callees that aren't yet known to be in this group or to have a wave.
 }
 
+pub spec fn Agent.is_true(self, truth: Diagram) -> Bool {
+  @knowledge.is_true(truth) and every other: Int {
+    @callers.has(other) == calls(truth, other, @knowledge.service)
+      and @callees.has(other) == calls(truth, @knowledge.service, other)
+      and if @callees.has(other) and not @unsettled.has(other) {
+        @knowledge.allows_for(truth, other)
+      }
+  }
+}
+
 pub fn Agent.new(service: Service, callers: [Service], callees: [Service]) -> Agent {
+  claim every truth: Diagram {
+    if are_neighbors(truth, :upstream, service, callers)
+        and are_neighbors(truth, :downstream, service, callees) {
+      result.is_true(truth)
+    }
+  }
+
   var knowledge = Knowledge(service, callers, callees), unsettled = BitSet.of(callees)
   unsettled.remove(service)
   if unsettled.is_empty() { knowledge.count_self() }
@@ -27,6 +45,10 @@ pub fn Agent.neighbors(self) -> List<Service> {
 }
 
 pub fn Agent.learn(edit self, neighbor: Knowledge) {
+  claim every truth: Diagram {
+    if (old self).is_true(truth) and neighbor.is_true(truth) { @is_true(truth) }
+  }
+
   if @callers.has(neighbor.service) { @knowledge.learn_from_caller(neighbor) }
   if @callees.has(neighbor.service) and @knowledge.learn_from_callee(neighbor) {
     @unsettled.remove(neighbor.service)
@@ -36,6 +58,12 @@ pub fn Agent.learn(edit self, neighbor: Knowledge) {
 
 // One call that stays inside the group, for the sample cycle. A call to itself is the last resort.
 pub fn Agent.next_in_group(self) -> Service? {
+  claim every truth: Diagram {
+    if @is_true(truth) and result is some(next) {
+      calls(truth, @knowledge.service, next) and are_together(truth, @knowledge.service, next)
+    }
+  }
+
   var inside = @knowledge.members()
   inside.retain_all(@callees)
   calls_itself = inside.remove(@knowledge.service)

@@ -84,7 +84,19 @@ pub fn Knowledge.learn_from_callee(edit self, callee: Knowledge) -> Bool {
 }
 
 // Records that all of this service's own calls are settled.
-pub fn Knowledge.count_self(edit self) { @counted.add(@service) }
+pub fn Knowledge.count_self(edit self) {
+  claim @service == old @service and @earliest_wave == old @earliest_wave
+  claim every truth: Diagram {
+    if (old self).is_true(truth)
+        and (every callee: Int {
+          if calls(truth, @service, callee) { @allows_for(truth, callee) }
+        }) {
+      @is_true(truth)
+    }
+  }
+
+  @counted.add(@service)
+}
 
 // The services whose labels have come from both directions. They're all in this service's group,
 // which may have more until it's finished.

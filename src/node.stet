@@ -5,8 +5,9 @@
 // a crash. Saving nothing would be as safe, but a wave needs those of all the callees, so in a deep
 // diagram frequent crashes would lose waves faster than they could be worked out again.
 import ./agent { Agent }
-import ./diagram { Service }
+import ./diagram { Diagram, Service }
 import ./knowledge { Knowledge }
+import ./truth { are_together, calls }
 
 pub type Tick = Int
 
@@ -26,7 +27,33 @@ pub type Node {
   send_at: Tick = 0,
 }
 
+pub spec fn Snapshot.is_true(self, truth: Diagram) -> Bool {
+  @knowledge.is_true(truth)
+    and if @next_in_group is some(next) {
+      calls(truth, @knowledge.service, next) and are_together(truth, @knowledge.service, next)
+    }
+}
+
+pub spec fn Message.is_true(self, truth: Diagram) -> Bool {
+  if self is :labels(snapshot) { snapshot.is_true(truth) }
+}
+
+pub spec fn Packet.is_true(self, truth: Diagram) -> Bool {
+  match self {
+    :to_agent(_, message) => message.is_true(truth)
+    :to_collector(report) => report.is_true(truth)
+  }
+}
+
+pub spec fn Node.is_true(self, truth: Diagram) -> Bool {
+  @agent.is_true(truth) and @latest.is_true(truth)
+}
+
 pub fn Snapshot.of(agent: Agent) -> Frozen<Snapshot> {
+  claim every truth: Diagram {
+    if agent.is_true(truth) { result.is_true(truth) }
+  }
+
   Frozen.of(Snapshot {
     version: agent.knowledge.amount(),
     knowledge: agent.knowledge,
@@ -36,6 +63,10 @@ pub fn Snapshot.of(agent: Agent) -> Frozen<Snapshot> {
 
 // Starts a node, for the first time or after a crash.
 pub fn Node.new(take agent: Agent) -> Node {
+  claim every truth: Diagram {
+    if (old agent).is_true(truth) { result.is_true(truth) }
+  }
+
   Node { latest: Snapshot.of(agent), unconfirmed: Set.of(agent.neighbors()), agent }
 }
 
@@ -44,6 +75,12 @@ pub fn Node.saved(self) -> Agent { copy @agent }
 
 // Returns the reply, if the message needs one.
 pub fn Node.receive(edit self, message: Message) -> Packet? {
+  claim every truth: Diagram {
+    if (old self).is_true(truth) and message.is_true(truth) {
+      @is_true(truth) and if result is some(reply) { reply.is_true(truth) }
+    }
+  }
+
   match message {
     :labels(snapshot) => {
       @agent.learn(snapshot.knowledge)
@@ -60,6 +97,12 @@ pub fn Node.receive(edit self, message: Message) -> Packet? {
 // Returns what to send at this tick. The collector never confirms a report, so that the repeats
 // show it which agents are still alive.
 pub fn Node.tick(edit self, now: Tick) -> List<Packet> {
+  claim every truth: Diagram {
+    if (old self).is_true(truth) {
+      @is_true(truth) and every packet in result { packet.is_true(truth) }
+    }
+  }
+
   if @has_new_labels and @agent.knowledge.amount() > @latest.version {
     @latest = Snapshot.of(@agent)
     @unconfirmed = Set.of(@agent.neighbors())
