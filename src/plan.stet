@@ -1,8 +1,9 @@
 // Turns the agents' reports into groups and waves, and marks what the reports don't settle.
 import bitset { BitSet }
-import ./diagram { Service }
+import ./diagram { Diagram, Service }
 import ./knowledge { Knowledge }
 import ./node { Snapshot }
+import ./truth { are_together, calls, is_wave, reaches }
 
 // Each service is in one group, or else is unanswered.
 pub data Plan {
@@ -21,16 +22,85 @@ pub data Group {
 // The reports, and how far each agent got.
 type Answers {
   reports: List<Frozen<Snapshot>?>,
-  unanswered: BitSet = BitSet.new(),
-  with_group: BitSet = BitSet.new(),
-  with_wave: BitSet = BitSet.new(),
+  unanswered: BitSet,
+  with_group: BitSet,
+  with_wave: BitSet,
+}
+  claim every service: Int {
+    @unanswered.has(service) == (0 <= service < @reports.size and @reports[service] is none)
+  }
+  claim every service: Int {
+    if @with_group.has(service) {
+      0 <= service < @reports.size
+        and @reports[service] is some(report)
+        and report.knowledge.is_group_finished()
+    }
+  }
+  claim every service: Int {
+    if @with_wave.has(service) {
+      0 <= service < @reports.size and @reports[service] is not none
+    }
+  }
+
+pub spec fn Plan.is_true(self, truth: Diagram) -> Bool {
+  every group in @groups {
+    group.is_true(truth) and every silent in @unanswered { not group.relies_on(truth, silent) }
+  }
 }
 
-// `reports` has each service's own report, or none if its agent is unanswered.
+// Whether the group is called finished with this service in it, or has a wave that's after it.
+pub spec fn Group.relies_on(self, truth: Diagram, service: Int) -> Bool {
+  (@is_finished and are_together(truth, @members[0], service))
+    or (@wave is not none and reaches(truth, @members[0], service))
+}
+
+pub spec fn Group.is_true(self, truth: Diagram) -> Bool {
+  @members.size > 0
+    and (every member in @members { are_together(truth, @members[0], member) })
+    and (if @is_finished {
+      every other: Size {
+        if are_together(truth, @members[0], other) { @members.has(other) }
+      }
+    })
+    and (if @wave is some(wave) { @is_finished and is_wave(truth, @members[0], wave) })
+    and if @cycle is some(cycle) {
+      is_cycle(truth, cycle)
+        and every service in cycle { are_together(truth, @members[0], service) }
+    }
+}
+
+pub spec fn is_cycle(truth: Diagram, services: [Service]) -> Bool {
+  services.size > 0
+    and calls(truth, services[services.size - 1], services[0])
+    and every at in 1..services.size { calls(truth, services[at - 1], services[at]) }
+}
+
+// Whether each service's report, if it has one, is its own and is true.
+pub spec fn are_true(reports: [Frozen<Snapshot>?], truth: Diagram) -> Bool {
+  every service, report in reports {
+    if report is some(snapshot) {
+      snapshot.knowledge.service == service and snapshot.is_true(truth)
+    }
+  }
+}
+
+// `reports` has none for each agent that's unanswered.
 pub fn Plan.new(take reports: List<Frozen<Snapshot>?>) -> Plan {
+  claim every truth: Diagram {
+    if are_true(old reports, truth) { result.is_true(truth) }
+  }
+
   answers = Answers(reports)
   var by_first_member = Map<Service, List<Service>>()
   for service, report in answers.reports {
+    invariant every truth: Diagram {
+      if are_true(answers.reports, truth) {
+        every leader, members in by_first_member {
+          every member in members { are_together(truth, leader, member) }
+        }
+      }
+    }
+
     if report is some(snapshot) {
       first = snapshot.knowledge.members().first_from(0) else panic("an agent hears itself")
       by_first_member.get_or_insert(first, []).push(service)
@@ -47,18 +117,33 @@ pub fn Plan.is_complete(self) -> Bool {
 }
 
 fn Answers.new(take reports: List<Frozen<Snapshot>?>) -> Answers {
-  var answers = Answers { reports }
-  for service in 0..answers.reports.size {
-    some(report) = answers.reports[service] else {
-      answers.unanswered.add(service)
-      continue
+  claim identical(result.reports, old reports)
+
+  var unanswered = BitSet.new(), with_group = BitSet.new(), with_wave = BitSet.new()
+  for service, report in reports {
+    invariant every other: Int {
+      unanswered.has(other) == (0 <= other < service and reports[other] is none)
     }
 
-    if report.knowledge.is_group_finished() { answers.with_group.add(service) }
-    if report.knowledge.wave() is not none { answers.with_wave.add(service) }
+    invariant every other: Int {
+      if with_group.has(other) {
+        0 <= other < service and reports[other] is some(done) and done.knowledge.is_group_finished()
+      }
+    }
+
+    invariant every other: Int {
+      if with_wave.has(other) { 0 <= other < service and reports[other] is not none }
+    }
+
+    if report is some(snapshot) {
+      if snapshot.knowledge.is_group_finished() { with_group.add(service) }
+      if snapshot.knowledge.wave() is not none { with_wave.add(service) }
+    } else {
+      unanswered.add(service)
+    }
   }
 
-  answers
+  Answers { reports, unanswered, with_group, with_wave }
 }
 
 fn Answers.knowledge(self, service: Service) -> read Knowledge {
@@ -67,6 +152,15 @@ fn Answers.knowledge(self, service: Service) -> read Knowledge {
 }
 
 fn Answers.group(self, members: [Service]) -> Group {
+  claim every truth: Diagram {
+    if are_true(@reports, truth)
+        and (every member in members { are_together(truth, members[0], member) }) {
+      result.is_true(truth) and every silent: Int {
+        if @unanswered.has(silent) { not result.relies_on(truth, silent) }
+      }
+    }
+  }
+
   first = @knowledge(members[0])
   is_finished = members.all(member => @with_group.has(member)) and first.members().list() == members
 
@@ -84,8 +178,23 @@ fn Answers.group(self, members: [Service]) -> Group {
 
 // Follows one call from each service until it comes to one that it has passed.
 fn Answers.cycle_from(self, start: Service) -> List<Service>? {
+  claim every truth: Diagram {
+    if are_true(@reports, truth) and result is some(cycle) {
+      is_cycle(truth, cycle) and every service in cycle { are_together(truth, start, service) }
+    }
+  }
+
   var path = List<Service>(), passed = BitSet.new(), service = start
   while passed.add(service) {
+    invariant every truth: Diagram {
+      if are_true(@reports, truth) {
+        are_together(truth, start, service)
+          and (every earlier in path { are_together(truth, start, earlier) })
+          and (if path.size > 0 { calls(truth, path[path.size - 1], service) })
+          and every at in 1..path.size { calls(truth, path[at - 1], path[at]) }
+      }
+    }
+
     path.push(service)
     service = try @reports[service]?.next_in_group
   }
