@@ -4,11 +4,22 @@
 // A service's number, which is its position in the sorted names. Agents use it as their label.
 pub type Service = Size
 
-pub data Diagram {
-  names: List<Text>,
+pub type Diagram {
+  pub readonly names: List<Text>,
   // Both have a list for each service, in ascending order and without repeats.
-  callees: List<List<Service>>,
-  callers: List<List<Service>>,
+  pub readonly callees: List<List<Service>>,
+  pub readonly callers: List<List<Service>>,
+}
+  claim @callees.size == @names.size and @callers.size == @names.size
+  claim are_mirrored(@callees, @callers) and are_mirrored(@callers, @callees)
+
+// Whether every call that's listed at one end is listed at the other.
+pub spec fn are_mirrored(lists: [List<Service>], others: [List<Service>]) -> Bool {
+  every service, list in lists {
+    every other in list {
+      other < others.size and any back in others[other] { back == service }
+    }
+  }
 }
 
 pub data BadLine { number: Int, problem: Problem }
@@ -54,6 +65,9 @@ pub fn Diagram.of(take names: List<Text>, take calls: List<(Service, Service)>) 
   var callees = List.filled(names.size, List<Service>())
   var callers = List.filled(names.size, List<Service>())
   for (caller, callee) in calls {
+    invariant callees.size == names.size and callers.size == names.size
+    invariant are_mirrored(callees, callers) and are_mirrored(callers, callees)
+
     callees[caller].push(callee)
     callers[callee].push(caller)
   }

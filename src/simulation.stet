@@ -30,8 +30,25 @@ type Simulation {
   now: Tick = 0,
 }
 
+spec fn Machine.is_true(self, truth: Diagram) -> Bool {
+  match self {
+    :running(node) => node.is_true(truth)
+    :down(saved, _) => saved.is_true(truth)
+    :dead => true
+  }
+}
+
+// Nothing false is ever known, saved or sent.
+spec fn Simulation.is_true(self, truth: Diagram) -> Bool {
+  @network.is_true(truth)
+    and @collector.is_true(truth)
+    and every machine in @machines { machine.is_true(truth) }
+}
+
 // The same diagram and scenario always give the same outcome.
 pub fn run(truth: Diagram, scenario: Scenario) -> Outcome {
+  claim result.plan.is_true(truth)
+
   // This is the only use of the true calls: each agent is told those of its own service.
   machines = List.filled_by(truth.names.size, service => {
     Machine.running(Node(Agent(service, truth.callers[service], truth.callees[service])))
@@ -45,6 +62,8 @@ pub fn run(truth: Diagram, scenario: Scenario) -> Outcome {
   }
 
   while not simulation.collector.is_done(simulation.now) {
+    invariant simulation.is_true(truth)
+
     simulation.crash_and_restart(scenario)
     simulation.send()
     simulation.now += 1
@@ -61,6 +80,10 @@ pub fn run(truth: Diagram, scenario: Scenario) -> Outcome {
 }
 
 fn Simulation.crash_and_restart(edit self, scenario: Scenario) {
+  claim every truth: Diagram {
+    if (old self).is_true(truth) { @is_true(truth) }
+  }
+
   for service, stop_at in scenario.stops {
     if stop_at == @now { @machines[service] = :dead }
   }
@@ -78,6 +101,10 @@ fn Simulation.crash_and_restart(edit self, scenario: Scenario) {
 }
 
 fn Simulation.send(edit self) {
+  claim every truth: Diagram {
+    if (old self).is_true(truth) { @is_true(truth) }
+  }
+
   for edit machine in @machines {
     if edit machine is :running(node) {
       for packet in take node.tick(@now) { @network.send(packet, @now) }
@@ -86,6 +113,10 @@ fn Simulation.send(edit self) {
 }
 
 fn Simulation.deliver(edit self) {
+  claim every truth: Diagram {
+    if (old self).is_true(truth) { @is_true(truth) }
+  }
+
   for packet in take @network.take_arrivals(@now) {
     match packet {
       :to_collector(report) => @collector.receive(report, @now)
