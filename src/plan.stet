@@ -3,7 +3,7 @@ import bitset { BitSet }
 import ./diagram { Diagram, Service }
 import ./knowledge { Knowledge }
 import ./node { Snapshot }
-import ./truth { are_together, calls, is_wave, reaches }
+import ./truth { are_together, callees_come_first, calls, is_wave, reaches }
 
 // Each service is in one group, or else is unanswered.
 pub data Plan {
@@ -67,6 +67,23 @@ pub spec fn Group.is_true(self, truth: Diagram) -> Bool {
       is_cycle(truth, cycle)
         and every service in cycle { are_together(truth, @members[0], service) }
     }
+}
+
+// The harm that the waves are there to prevent, with no mention of how they're defined.
+pub proof fn nobody_moves_before_a_callee(
+  truth: Diagram,
+  group: Group,
+  other: Group,
+  caller: Service,
+  callee: Service,
+) {
+  require group.is_true(truth), other.is_true(truth), calls(truth, caller, callee)
+  require group.members.has(caller), other.members.has(callee), not group.members.has(callee)
+  claim if group.wave is some(wave) and other.wave is some(other_wave) { other_wave < wave }
+
+  if group.wave is some(wave) and other.wave is some(other_wave) {
+    callees_come_first(truth, group.members[0], wave, other.members[0], other_wave)
+  }
 }
 
 pub spec fn is_cycle(truth: Diagram, services: [Service]) -> Bool {
