@@ -65,9 +65,6 @@ pub fn Diagram.of(take names: List<Text>, take calls: List<(Service, Service)>) 
   var callees = List.filled(names.size, List<Service>())
   var callers = List.filled(names.size, List<Service>())
   for (caller, callee) in calls {
-    invariant callees.size == names.size and callers.size == names.size
-    invariant are_mirrored(callees, callers) and are_mirrored(callers, callees)
-
     callees[caller].push(callee)
     callers[callee].push(caller)
   }

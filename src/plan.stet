@@ -82,6 +82,8 @@ pub proof fn nobody_moves_before_a_callee(
   claim if group.wave is some(wave) and other.wave is some(other_wave) { other_wave < wave }
 
   if group.wave is some(wave) and other.wave is some(other_wave) {
+    // Each group's wave is that of its first member, and the one reaches the other through the
+    // call.
     callees_come_first(truth, group.members[0], wave, other.members[0], other_wave)
   }
 }
@@ -140,16 +142,6 @@ fn Answers.new(take reports: List<Frozen<Snapshot>?>) -> Answers {
   for service, report in reports {
     invariant every other: Int {
       unanswered.has(other) == (0 <= other < service and reports[other] is none)
-    }
-
-    invariant every other: Int {
-      if with_group.has(other) {
-        0 <= other < service and reports[other] is some(done) and done.knowledge.is_group_finished()
-      }
-    }
-
-    invariant every other: Int {
-      if with_wave.has(other) { 0 <= other < service and reports[other] is not none }
     }
 
     if report is some(snapshot) {

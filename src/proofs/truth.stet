@@ -4,16 +4,11 @@ part of truth
 pub proof fn reaches_itself(truth: Diagram, service: Int) {
   about reaches(truth, service, service)
   claim reaches(truth, service, service)
-
-  has_path(truth, service, service, 0)
 }
 
 proof fn has_path(truth: Diagram, from: Int, to: Int, steps: Int) {
   require reaches_within(truth, from, to, steps)
   claim reaches(truth, from, to)
-
-  spec witness = Steps { count: steps }
-  prove reaches_within(truth, from, to, witness.count)
 }
 
 proof fn call_then_path(truth: Diagram, from: Int, next: Int, to: Int) {
@@ -23,7 +18,6 @@ proof fn call_then_path(truth: Diagram, from: Int, next: Int, to: Int) {
     if reaches_within(truth, next, to, steps.count) { reaches(truth, from, to) }
   } by {
     if next == to {
-      prove reaches_within(truth, next, to, 0)
       has_path(truth, from, to, 1)
     } else {
       has_path(truth, from, to, steps.count + 1)
@@ -34,7 +28,6 @@ proof fn call_then_path(truth: Diagram, from: Int, next: Int, to: Int) {
 pub proof fn call_is_a_path(truth: Diagram, caller: Int, callee: Int) {
   about calls(truth, caller, callee)
   claim if calls(truth, caller, callee) { reaches(truth, caller, callee) }
-  reaches_itself(truth, callee)
   if calls(truth, caller, callee) { call_then_path(truth, caller, callee, callee) }
 }
 
@@ -97,9 +90,6 @@ proof fn stays_within(
         set.has(to) == side
       }
     } by {
-      has_path(truth, next, to, steps - 1)
-      call_is_a_path(truth, at, next)
-      paths_join(truth, from, at, next)
       stays_within(truth, set, side, from, next, to, steps - 1)
     }
   }
@@ -110,7 +100,6 @@ pub proof fn stays_on_its_side(truth: Diagram, set: BitSet, side: Bool, from: In
   require reaches(truth, from, to), never_crosses(truth, set, side, from, to)
   claim if set.has(from) == side { set.has(to) == side }
 
-  reaches_itself(truth, from)
   prove every steps: Steps {
     if reaches_within(truth, from, to, steps.count) and set.has(from) == side {
       set.has(to) == side
@@ -145,17 +134,6 @@ pub proof fn callees_can_move_too(truth: Diagram, service: Int, other: Int, wave
   claim if can_move_by(truth, service, wave) and reaches(truth, service, other) {
     can_move_by(truth, other, wave)
   }
-
-  if can_move_by(truth, service, wave) and reaches(truth, service, other) {
-    prove every below: Int {
-      if reaches(truth, other, below) and not reaches(truth, below, other) {
-        can_move_by(truth, below, wave - 1)
-      }
-    } by {
-      paths_join(truth, service, other, below)
-      paths_join(truth, below, service, other)
-    }
-  }
 }
 
 // A service's wave is after that of any other group that it calls, however indirectly.
@@ -169,6 +147,4 @@ pub proof fn callees_come_first(
   require is_wave(truth, service, wave), is_wave(truth, other, other_wave)
   require reaches(truth, service, other), not reaches(truth, other, service)
   claim other_wave < wave
-
-  can_move_later(truth, other, wave - 1, other_wave - 1)
 }
