@@ -35,3 +35,11 @@ expect_text err 'no such file or folder'
 
 expect_exit 0 "$PROGRAM" --help
 expect_text out usage
+
+expect_exit 1 "$PROGRAM" in --silent c
+expect_text out 'waiting for: c'
+
+if [ -w /dev/full ]; then
+  expect_exit 3 sh -c '"$PROGRAM" in > /dev/full'
+  expect_text err 'the output was cut short'
+fi
