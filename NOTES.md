@@ -11,3 +11,14 @@
 4. Every step of a sample cycle is a real call inside its group, and a finished group that has a cycle shows one.
 5. Lost, late or repeated messages and crashes can delay the plan, but never change it.
 6. An agent is told only its own callers and callees, and learns the rest from their messages.
+
+## Other rules
+- A name is any run of printable characters without spaces, commas, `#` or `->`, and case matters. `#` begins a comment.
+- A service that's only named as a callee has an agent too. A service may have several lines, and a repeated call counts once.
+- Waves start at 1. Groups in a wave, and the members of a group, are in the byte order of their names.
+- A sample cycle needn't be the shortest, or pass through every member. None is shown that goes through an unanswered agent.
+- A crash lasts from 1 to 10 ticks. It loses the agent's retries and the messages that arrive meanwhile, but not what it had learned.
+- Retries and reports go out every 5 ticks. The run ends when every agent has reported a wave, or after `--patience` ticks in which no report said anything new.
+- If patience runs out, an agent that wasn't heard in the second half of that wait is unanswered, and its earlier reports are set aside. So heavy loss or long delays need more patience, or live agents will be called unanswered.
+- An unanswered service is in no group. A plan that has one is incomplete, even if no group depends on it.
+- If an agent is given several stops, the earliest counts.

@@ -1,4 +1,4 @@
-// What one agent has found out, and what follows from it. It's all that an agent ever tells others.
+// What one agent has found out, and what follows from it.
 import bitset { BitSet }
 import ./diagram { Diagram, Service }
 import ./labels { Labels }
