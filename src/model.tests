@@ -55,3 +55,31 @@ pub fn Model.wave(self, service: Int) -> Int {
 pub fn Model.wave_depends_on(self, service: Int, silent: [Size]) -> Bool {
   silent.any(other => @reaches(service, other))
 }
+
+// Whether the service's wave, or else who is in its group, depends on this one of the silent
+// agents.
+pub fn Model.depends_on(self, service: Int, cause: Size, silent: [Size]) -> Bool {
+  @reaches(service, cause) or (@reaches(cause, service) and @group_depends_on(service, silent))
+}
+
+// The silent agents that a group has to name. It can't learn of those that lie behind another.
+pub fn nearest_causes(
+  truth: Diagram,
+  service: Size,
+  silent: [Size],
+  is_finished: Bool,
+) -> List<Size> {
+  var downward = List<(Size, Size)>(), upward = List<(Size, Size)>()
+  for from, callees in truth.callees {
+    for to in callees {
+      if not silent.has(from) { downward.push((from, to)) }
+      if not silent.has(to) { upward.push((from, to)) }
+    }
+  }
+
+  below = Model(Diagram.of(truth.names, downward))
+  above = Model(Diagram.of(truth.names, upward))
+  silent.filter(
+    cause => below.reaches(service, cause) or (not is_finished and above.reaches(cause, service))
+  )
+}

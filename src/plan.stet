@@ -212,15 +212,17 @@ fn Answers.cycle_from(self, start: Service) -> List<Service>? {
 }
 
 fn Answers.waiting_for(self, members: [Service], is_finished: Bool) -> List<Service> {
-  var needed = BitSet.new()
+  var needed = BitSet.new(), upstream = BitSet.new()
   for member in members {
     knowledge = @knowledge(member)
     needed.add_all(knowledge.downstream.named)
     if not is_finished and not knowledge.downstream.is_complete() {
-      needed.add_all(knowledge.upstream.named)
+      upstream.add_all(knowledge.upstream.named)
     }
   }
 
+  // An unanswered caller can only be in the group if the group reaches an unanswered agent too.
+  if needed.has_any(@unanswered) { needed.add_all(upstream) }
   needed.retain_all(@unanswered)
   needed.list()
 }

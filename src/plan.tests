@@ -60,6 +60,18 @@ test "a member whose report is out of date leaves its group unfinished" {
   expect Plan(reports).groups == [waiting([0], false, []), waiting([1], false, [])]
 }
 
+test "a group that only needs more time doesn't blame a silent caller" {
+  text = "a -> b\nb -> c"
+  var reports = reports_of(text, silent: 0)
+  reports[1] = report_of(fresh(diagram.parse(text), 1))
+  expect Plan(reports).groups == [placed([2], 1), waiting([1], false, [])]
+}
+
+test "a group that two silent agents may join waits for both, but not for one behind them" {
+  report = report_of(fresh(diagram.parse("a -> b\nb -> c\nc -> d"), 1))
+  expect Plan([none, report, none, none]).groups == [waiting([1], false, [0, 2])]
+}
+
 fn first_cycle(text: Str) -> List<Service>? { Plan(reports_of(text)).groups[0].cycle }
 
 expect first_cycle("a") is none

@@ -1,5 +1,5 @@
 import graph
-import ./model { Call, Model, Small, diagram_of }
+import ./model { Call, Model, Small, diagram_of, nearest_causes }
 
 fn stormy(seed: Int) -> Scenario {
   Scenario {
@@ -28,6 +28,11 @@ fn expect_safe(truth: Diagram, found: Plan) {
       }
     } else if group.is_finished {
       expect whole.size == 1 and not truth.callees[whole[0]].has(whole[0])
+    }
+
+    for cause in group.waiting_for {
+      expect found.unanswered.has(cause) and model.depends_on(whole[0], cause, found.unanswered)
+      expect model.reaches(whole[0], cause) or not group.is_finished
     }
 
     if group.wave is some(wave) {
@@ -60,12 +65,13 @@ test "losses, delays, repeats and crashes don't change the plan" (calls: List<Ca
 test "exactly what depends on a silent agent is incomplete" (
   calls: List<Call>,
   quiet: Small,
-  also_quiet: Small,
+  also_quiet: [Small?; 3],
   seed: Int,
 ) {
   truth = diagram_of(calls)
   model = Model(truth)
-  silent = model.services().filter(service => service == quiet or service == also_quiet)
+  silent = model.services()
+    .filter(service => service == quiet or also_quiet.any(other => other == service))
   found =
     run(truth, Scenario { ..stormy(seed), stops: Map.of(silent, service => (service, 0)) }).plan
   expect_safe(truth, found)
@@ -75,7 +81,7 @@ test "exactly what depends on a silent agent is incomplete" (
     expect group.is_finished == not model.group_depends_on(first, silent)
     expect (group.wave is none) == model.wave_depends_on(first, silent)
     expect group.waiting_for.is_empty() == (group.wave is not none)
-    expect group.waiting_for.all(cause => silent.has(cause))
+    expect group.waiting_for == nearest_causes(truth, first, silent, group.is_finished)
   }
 }
 
@@ -94,6 +100,28 @@ test "an agent that dies partway is named as the cause of all that's incomplete"
   expect found.is_complete() or found.unanswered == [victim]
   for group in found.groups {
     expect (group.wave is not none) == group.waiting_for.is_empty()
+  }
+}
+
+test "when several die partway, a group names the nearest, and only their dependents wait" (
+  calls: List<Call>,
+  deaths: [(Small, Early); 3],
+  seed: Int,
+) {
+  truth = diagram_of(calls)
+  model = Model(truth)
+  stops = Map.of(deaths, ((service, at)) => (Service(service), Int(at)))
+  found = run(truth, Scenario { ..stormy(seed), stops }).plan
+  expect_safe(truth, found)
+  expect found.unanswered.all(service => stops.has(service))
+  for group in found.groups {
+    first = group.members[0]
+    expect group.is_finished or model.group_depends_on(first, found.unanswered)
+    expect (group.wave is none) == model.wave_depends_on(first, found.unanswered)
+
+    // An agent may have passed on enough before it died to rule out those that call the group.
+    called = nearest_causes(truth, first, found.unanswered, is_finished: true)
+    expect called.all(cause => group.waiting_for.has(cause))
   }
 }
 
@@ -136,6 +164,12 @@ test "a larger bank gets the same plan through a storm" {
     == graph.strongly_connected_components(List.filled_by(150, at => Service(at)), calls)
       .map(members => members.sorted())
       .sorted()
+}
+
+test "a run that's cut short blames only the agents that a group depends on" {
+  truth = diagram_of([Call { from: 5, to: 2 }, Call { from: 3, to: 0 }, Call { from: 2, to: 0 }])
+  faults = Faults { repeats: 30.0, max_delay: 4 }
+  expect_safe(truth, run(truth, Scenario { seed: 1, faults, crashes: 100.0, patience: 11 }).plan)
 }
 
 test "nothing is claimed if every message is lost" {
