@@ -1,5 +1,8 @@
 // These tests run the real main on a simulated machine.
+import random
 import server/scenarios { CommandResult, run_command, start_command, write_file }
+import /test/reference { Bank }
+import ./model { Call, Small }
 
 const bank: [u8] = embed "../examples/bank.txt"
 
@@ -134,4 +137,51 @@ test "bad options are refused" with scenarios {
     result = run_command("bank {option}")
     expect result.exit_code == 2 and result.stdout == ""
   })
+}
+
+fn expect_reference_output(tried: Bank, seed: u16) {
+  with_tool(() => {
+    faults = "--seed {seed} --loss 30 --repeats 20 --delay 5 --crashes 3 --patience 400"
+    result = run_command("{faults} {tried.options().join(" ")}", input: tried.text())
+    expect result.stdout == tried.expected_output()
+    expect result.exit_code == tried.exit_code()
+  })
+}
+
+// They're out of order, and their byte order isn't that of a dictionary or of their numbers.
+const awkward_names: List<Text> = ["s2", "é", "s10", "S2", "s", "a-b>", "Wave"]
+
+test "all that's printed for a small diagram matches the reference" (
+  calls: List<Call>,
+  quiet: [Small?; 3],
+  seed: u16,
+) with scenarios {
+  small = Bank {
+    names: awkward_names,
+    calls: calls.map(call => (Size(call.from), Size(call.to))),
+    silent: quiet.filter_map(service => service.map(number => Size(number))),
+  }
+
+  expect_reference_output(small, seed)
+}
+
+// Past 64 services, a set of labels takes several words.
+type ServiceCount = Int where 8 <= it <= 140
+type Few = Int where 0 <= it <= 3
+
+test "all that's printed for a larger diagram matches the reference" (
+  size: ServiceCount,
+  silent_count: Few,
+  seed: u16,
+) with scenarios {
+  // Most calls go a little way down, which gives many waves and groups of all sizes.
+  var rng = random.new(seed), calls = List<(Size, Size)>()
+  for _ in 0..2 * size {
+    from = rng.below(size)
+    calls.push((Size(from), Size(rng.between(max(from - 12, 0), min(from + 5, size - 1)))))
+  }
+
+  names = List.filled_by(size, service => "s{service}")
+  silent = List.filled_by(silent_count, _ => Size(rng.below(size)))
+  expect_reference_output(Bank { names, calls, silent }, seed)
 }

@@ -1,0 +1,138 @@
+// What convoy has to print, worked out by plain searches that see every call. It shares no code
+// with the program, and unlike src/model.tests it's quick enough for thousands of services.
+
+// Services are numbered by their place in `names`, which needn't be sorted.
+pub data Bank { names: List<Text>, calls: List<(Size, Size)>, silent: List<Size> = [] }
+
+// The input for the program, with a line for each service and one for each call.
+pub fn Bank.text(self) -> Text {
+  lines = @calls.map(((from, to)) => "{@names[from]} -> {@names[to]}") + @names
+  lines.join("\n")
+}
+
+pub fn Bank.options(self) -> List<Text> {
+  @silent.flat_map(service => ["--silent", @names[service]])
+}
+
+pub fn Bank.exit_code(self) -> Int {
+  if @silent.is_empty() { 0 } else { 1 }
+}
+
+// The whole of standard output, given enough patience.
+pub fn Bank.expected_output(self) -> Text {
+  groups = @groups()
+  var lines = List<Text>()
+  for index, group in groups {
+    if index == 0 or groups[index - 1].wave != group.wave {
+      lines.push(if group.wave is some(wave) { "Wave {wave}" } else { "Incomplete: no wave yet" })
+    }
+
+    lines.push("  Group {index + 1}: {@listed(group.members)}")
+    if not group.cycle.is_empty() {
+      lines.push("    cycle: {group.cycle.map(service => @names[service]).join(" -> ")}")
+    }
+
+    if group.wave is none {
+      state = if group.is_in_doubt { "incomplete, there may be more" } else { "finished" }
+      lines.push("    members: {state}")
+      lines.push("    waiting for: {@listed(group.causes)}")
+    }
+  }
+
+  (lines + @last_lines(groups)).join("\n") + "\n"
+}
+
+data Group {
+  members: List<Size>,
+  cycle: List<Size>,
+  is_in_doubt: Bool,
+  causes: List<Size>,
+  reached: Int,  // How many services it reaches. A group reaches more than any that it calls.
+  wave: Int? = none,
+}
+
+fn Bank.groups(self) -> List<Group> {
+  var callees = List.filled(@names.size, List<Size>()), callers = copy callees
+  for (from, to) in @calls {
+    callees[from].push(to)
+    callers[to].push(from)
+  }
+
+  var groups = List<Group>(), grouped = Set.of(@silent)
+  for first in @by_name(List.filled_by(@names.size, service => Size(service))) {
+    if grouped.has(first) { continue }
+    below = @search(first, callees)
+    above = @search(first, callers)
+    members = below.intersection(above).difference(Set.of(@silent))
+    called = @silent.filter(service => below.has(service))
+    calling = @silent.filter(service => above.has(service))
+    grouped.add_all(members)
+    groups.push(Group {
+      members: members.keys(),
+      cycle: @cycle(first, members, callees),
+      is_in_doubt: called.size > 0 and calling.size > 0,
+      causes: if called.size > 0 { called + calling } else { [] },
+      reached: below.size,
+    })
+  }
+
+  var waves = Map<Size, Int>()
+  groups.sort_by(group => group.reached)
+  for edit group in groups {
+    if group.causes.size > 0 { continue }
+    called = group.members.flat_map(member => callees[member])
+    wave = 1 + (called.filter_map(callee => waves.get(callee)).max() else 0)
+    group.wave = wave
+    for member in group.members { waves[member] = wave }
+  }
+
+  groups.sorted_by(group => (group.wave is none, group.wave else 0, @sorted_names(group.members)))
+}
+
+// The services that a chain of links leads to, with no silent agent along the way.
+fn Bank.search(self, start: Size, links: [List<Size>]) -> Set<Size> {
+  var found = Set.of([start]), todo: List<Size> = [start]
+  while todo.pop() is some(service) {
+    for next in links[service] {
+      if found.add(next) and not @silent.has(next) { todo.push(next) }
+    }
+  }
+
+  found
+}
+
+// The sample that NOTES.md describes, with its first service again at the end.
+fn Bank.cycle(self, first: Size, members: Set<Size>, callees: [List<Size>]) -> List<Size> {
+  var path: List<Size> = [first]
+  loop {
+    service = path[path.size - 1]
+    inside = callees[service].filter(callee => members.has(callee))
+    next = inside.min_by(callee => (callee == service, @names[callee][..])) else return []
+    if path.find(next) is some(at) { return path[at..] + [next] }
+    path.push(next)
+  }
+}
+
+fn Bank.last_lines(self, groups: [Group]) -> List<Text> {
+  services = @names.size.with_noun("service", "services")
+  if @silent.is_empty() {
+    waves = Set.of(groups.map(group => group.wave)).size.with_noun("wave", "waves")
+    return ["Complete: {services} in {groups.size.with_noun("group", "groups")} and {waves}."]
+  }
+
+  placed = groups.filter(group => group.wave is not none).flat_map(group => group.members)
+  [
+    "Unanswered: {@listed(@silent)}",
+    "Incomplete: {placed.size.with_commas()} of {services} placed in a wave.",
+  ]
+}
+
+fn Bank.by_name(self, services: [Size]) -> List<Size> {
+  services.sorted_by(service => @names[service][..])
+}
+
+fn Bank.sorted_names(self, services: [Size]) -> List<Text> {
+  Set.of(services).map(service => @names[service]).sorted()
+}
+
+fn Bank.listed(self, services: [Size]) -> Text { @sorted_names(services).join(", ") }
