@@ -49,7 +49,103 @@ fn Answers.knowledge(self, service: Service) -> read Knowledge {
   report.knowledge
 }
 
+// The first of the services that an agent knows to be in its group.
+fn Answers.leader(self, service: Service) -> Service {
+  @knowledge(service).members().first_from(0) else panic("an agent hears itself")
+}
+
+// Whether the service's agent answered, and named this leader.
+spec fn Answers.follows(self, service: Int, leader: Int) -> Bool {
+  0 <= service < @reports.size
+    and @reports[service] is some(report)
+    and report.knowledge.members().first_from(0) is some(first)
+    and first == leader
+}
+
+// Whether the list has just the services below `limit` that follow the leader, in order.
+spec fn Answers.are_followers(self, members: [Service], leader: Int, limit: Int) -> Bool {
+  members.size > 0
+    and is_ascending_below(members, limit)
+    and (every member in members { @follows(member, leader) })
+    and every service in 0..limit {
+      if @follows(service, leader) {
+        any member in members { member == service }
+      }
+    }
+}
+
+// The services whose agents answered, by the leader that each one named.
+fn Answers.by_leader(self) -> Map<Service, List<Service>> {
+  claim every leader, members in result { @are_followers(members, leader, @reports.size) }
+  claim every service, report in @reports {
+    if report is not none {
+      any leader, _ in result { @follows(service, leader) }
+    }
+  }
+
+  var followers = Map<Service, List<Service>>()
+  for service, report in @reports {
+    invariant every leader, members in followers { @are_followers(members, leader, service) }
+    invariant every earlier in 0..service {
+      if @reports[earlier] is some(snapshot) {
+        snapshot.knowledge.members().first_from(0) is some(leader) and followers.has(leader)
+      }
+    }
+
+    if report is not none { followers.get_or_insert(@leader(service), []).push(service) }
+  }
+
+  followers
+}
+
+fn Answers.groups(self) -> List<Group> {
+  claim every service in 0..@reports.size {
+    (@reports[service] is not none) == any group in result { group.has(service) }
+  }
+
+  claim every group in result { is_ascending_below(group.members, @reports.size) }
+  claim every at, group in result {
+    every other_at, other in result { at == other_at or group.is_apart_from(other) }
+  }
+
+  claim every truth: Diagram {
+    if are_true(@reports, truth) {
+      every group in result {
+        group.is_true(truth) and every silent: Int {
+          if @unanswered.has(silent) { not group.relies_on(truth, silent) }
+        }
+      }
+    }
+  }
+
+  lists = @by_leader()
+  groups = lists.map((_, members) => @group(members))
+  spec entries = lists.entry_list()
+  prove groups.size == entries.size
+  prove every at, entry in entries {
+    groups[at].members == entry.value and @are_followers(entry.value, entry.key, @reports.size)
+  }
+
+  prove every at, group in groups {
+    every service: Int { group.has(service) == @follows(service, entries[at].key) }
+  }
+
+  prove every truth: Diagram, at: Int {
+    if are_true(@reports, truth) and 0 <= at < groups.size {
+      groups[at].is_true(truth) and every silent: Int {
+        if @unanswered.has(silent) { not groups[at].relies_on(truth, silent) }
+      }
+    }
+  } by {
+    prove every member in entries[at].value { are_together(truth, entries[at].key, member) }
+    prove every member in entries[at].value { are_together(truth, entries[at].value[0], member) }
+  }
+
+  groups
+}
+
 fn Answers.group(self, members: [Service]) -> Group {
+  claim result.members == members
   claim every truth: Diagram {
     if are_true(@reports, truth)
         and (every member in members { are_together(truth, members[0], member) }) {

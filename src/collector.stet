@@ -14,7 +14,7 @@ pub type Collector {
 data Entry { best: Frozen<Snapshot>, heard_at: Tick }
 
 pub spec fn Collector.is_true(self, truth: Diagram) -> Bool {
-  every service, slot in @entries {
+  @entries.size == truth.names.size and every service, slot in @entries {
     if slot is some(entry) {
       entry.best.knowledge.service == service and entry.best.is_true(truth)
     }

@@ -27,6 +27,32 @@ pub spec fn Plan.is_true(self, truth: Diagram) -> Bool {
   }
 }
 
+// Whether each service is either unanswered or in just one group, and nothing else is listed.
+pub spec fn Plan.lists_each_once(self, service_count: Int) -> Bool {
+  (every service in 0..service_count {
+    (any silent in @unanswered { silent == service }) != any group in @groups { group.has(service) }
+  })
+    and is_ascending_below(@unanswered, service_count)
+    and (every group in @groups { is_ascending_below(group.members, service_count) })
+    and every at, group in @groups {
+      every other_at, other in @groups { at == other_at or group.is_apart_from(other) }
+    }
+}
+
+pub spec fn Group.is_apart_from(self, other: Group) -> Bool {
+  every member in @members { not other.has(member) }
+}
+
+pub spec fn Group.has(self, service: Int) -> Bool {
+  any member in @members { member == service }
+}
+
+pub spec fn is_ascending_below(services: [Service], limit: Int) -> Bool {
+  every at, service in services {
+    service < limit and every earlier in 0..at { services[earlier] < service }
+  }
+}
+
 // Whether the group is called finished with this service in it, or has a wave that's after it.
 pub spec fn Group.relies_on(self, truth: Diagram, service: Int) -> Bool {
   (@is_finished and are_together(truth, @members[0], service))
@@ -73,9 +99,9 @@ pub spec fn is_cycle(truth: Diagram, services: [Service]) -> Bool {
     and every at in 1..services.size { calls(truth, services[at - 1], services[at]) }
 }
 
-// Whether each service's report, if it has one, is its own and is true.
+// Whether there's a place for each service's report, and any that's there is its own and is true.
 pub spec fn are_true(reports: [Frozen<Snapshot>?], truth: Diagram) -> Bool {
-  every service, report in reports {
+  reports.size == truth.names.size and every service, report in reports {
     if report is some(snapshot) {
       snapshot.knowledge.service == service and snapshot.is_true(truth)
     }
@@ -84,28 +110,13 @@ pub spec fn are_true(reports: [Frozen<Snapshot>?], truth: Diagram) -> Bool {
 
 // `reports` has none for each agent that's unanswered.
 pub fn Plan.new(take reports: List<Frozen<Snapshot>?>) -> Plan {
+  claim result.lists_each_once((old reports).size)
   claim every truth: Diagram {
     if are_true(old reports, truth) { result.is_true(truth) }
   }
 
   answers = Answers(reports)
-  var by_first_member = Map<Service, List<Service>>()
-  for service, report in answers.reports {
-    invariant every truth: Diagram {
-      if are_true(answers.reports, truth) {
-        every leader, members in by_first_member {
-          every member in members { are_together(truth, leader, member) }
-        }
-      }
-    }
-
-    if report is some(snapshot) {
-      first = snapshot.knowledge.members().first_from(0) else panic("an agent hears itself")
-      by_first_member.get_or_insert(first, []).push(service)
-    }
-  }
-
-  var groups = by_first_member.map((_, members) => answers.group(members))
+  var groups = answers.groups()
   groups.sort_by(group => (group.wave is none, group.wave else 0))
   Plan { groups, unanswered: answers.unanswered.list() }
 }

@@ -48,6 +48,7 @@ spec fn Simulation.is_true(self, truth: Diagram) -> Bool {
 // The same diagram and scenario always give the same outcome.
 pub fn run(truth: Diagram, scenario: Scenario) -> Outcome {
   claim result.plan.is_true(truth)
+  claim result.plan.lists_each_once(truth.names.size)
 
   // This is the only use of the true calls: each agent is told those of its own service.
   machines = List.filled_by(truth.names.size, service => {
