@@ -12,16 +12,16 @@ type Answers {
     @unanswered.has(service) == (0 <= service < @reports.size and @reports[service] is none)
   }
   claim every service: Int {
-    if @with_group.has(service) {
-      0 <= service < @reports.size
+    @with_group.has(service)
+      == (0 <= service < @reports.size
         and @reports[service] is some(report)
-        and report.knowledge.is_group_finished()
-    }
+        and report.knowledge.is_group_finished())
   }
   claim every service: Int {
-    if @with_wave.has(service) {
-      0 <= service < @reports.size and @reports[service] is not none
-    }
+    @with_wave.has(service)
+      == (0 <= service < @reports.size
+        and @reports[service] is some(report)
+        and report.knowledge.wave() is not none)
   }
 
 fn Answers.new(take reports: List<Frozen<Snapshot>?>) -> Answers {
@@ -31,6 +31,20 @@ fn Answers.new(take reports: List<Frozen<Snapshot>?>) -> Answers {
   for service, report in reports {
     invariant every other: Int {
       unanswered.has(other) == (0 <= other < service and reports[other] is none)
+    }
+
+    invariant every other: Int {
+      with_group.has(other)
+        == (0 <= other < service
+          and reports[other] is some(earlier)
+          and earlier.knowledge.is_group_finished())
+    }
+
+    invariant every other: Int {
+      with_wave.has(other)
+        == (0 <= other < service
+          and reports[other] is some(earlier)
+          and earlier.knowledge.wave() is not none)
     }
 
     if report is some(snapshot) {
@@ -98,12 +112,30 @@ fn Answers.by_leader(self) -> Map<Service, List<Service>> {
   followers
 }
 
+// Whether all the services that this one reaches have reported a wave.
+spec fn Answers.can_place(self, truth: Diagram, service: Int) -> Bool {
+  every other: Int {
+    if reaches(truth, service, other) { @with_wave.has(other) }
+  }
+}
+
 fn Answers.groups(self) -> List<Group> {
+  claim every truth: Diagram {
+    if are_true(@reports, truth) {
+      every group in result {
+        (group.wave is not none) == @can_place(truth, group.members[0])
+      }
+    }
+  }
+
   claim every service in 0..@reports.size {
     (@reports[service] is not none) == any group in result { group.has(service) }
   }
 
-  claim every group in result { is_ascending_below(group.members, @reports.size) }
+  claim every group in result {
+    group.members.size > 0 and is_ascending_below(group.members, @reports.size)
+  }
+
   claim every at, group in result {
     every other_at, other in result { at == other_at or group.is_apart_from(other) }
   }
@@ -146,6 +178,12 @@ fn Answers.groups(self) -> List<Group> {
 
 fn Answers.group(self, members: [Service]) -> Group {
   claim result.members == members
+  claim every truth: Diagram, leader: Int {
+    if are_true(@reports, truth) and @are_followers(members, leader, @reports.size) {
+      (result.wave is not none) == @can_place(truth, members[0])
+    }
+  }
+
   claim every truth: Diagram {
     if are_true(@reports, truth)
         and (every member in members { are_together(truth, members[0], member) }) {
@@ -157,6 +195,29 @@ fn Answers.group(self, members: [Service]) -> Group {
 
   first = @knowledge(members[0])
   is_finished = members.all(member => @with_group.has(member)) and first.members().list() == members
+  prove every truth: Diagram, leader: Int {
+    if are_true(@reports, truth)
+        and @are_followers(members, leader, @reports.size)
+        and @can_place(truth, members[0]) {
+      is_finished
+    }
+  } by {
+    prove first.is_true(truth) and first.service == members[0] and first.is_group_finished()
+    prove every other: Int {
+      if are_together(truth, members[0], other) { @with_group.has(other) }
+    }
+
+    prove every other: Int {
+      first.members().has(other) == are_together(truth, members[0], other)
+    }
+
+    prove every other: Int {
+      first.members().has(other) == any listed in first.members().list() { listed == other }
+    }
+
+    prove is_ascending_below(first.members().list(), @reports.size)
+    followers_are_the_group(self, truth, members, leader, first.members().list())
+  }
 
   // An agent may have told its callers its wave and then died before it reported. They get no
   // wave then, since the plan would have them move while that service has no place in it.

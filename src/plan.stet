@@ -5,7 +5,7 @@ import ./knowledge { Knowledge }
 import ./node { Snapshot }
 import ./truth { are_together, callees_come_first, calls, is_wave, reaches }
 
-part answers
+part answers, proofs/plan
 
 // Each service is in one group, or else is unanswered.
 pub data Plan {
@@ -33,10 +33,45 @@ pub spec fn Plan.lists_each_once(self, service_count: Int) -> Bool {
     (any silent in @unanswered { silent == service }) != any group in @groups { group.has(service) }
   })
     and is_ascending_below(@unanswered, service_count)
-    and (every group in @groups { is_ascending_below(group.members, service_count) })
+    and (every group in @groups {
+      group.members.size > 0 and is_ascending_below(group.members, service_count)
+    })
     and every at, group in @groups {
       every other_at, other in @groups { at == other_at or group.is_apart_from(other) }
     }
+}
+
+// Whether someone who follows the plan from the top never moves a service without all that it
+// calls.
+pub spec fn Plan.lists_callees_first(self, truth: Diagram) -> Bool {
+  every at, group in @groups {
+    every callee: Int {
+      if group.wave is some(wave) and group.calls_out_to(truth, callee) {
+        any earlier in 0..at {
+          @groups[earlier].has(callee) and @groups[earlier].wave is some(before) and before < wave
+        }
+      }
+    }
+  }
+}
+
+// Whether a group with a wave only ever comes after those of the same wave or an earlier one.
+pub spec fn Plan.lists_waves_in_order(self) -> Bool {
+  every at, group in @groups {
+    every earlier in 0..at {
+      if group.wave is some(wave) { @groups[earlier].wave is some(before) and before <= wave }
+    }
+  }
+}
+
+pub spec fn Plan.places_all(self, service_count: Int) -> Bool {
+  every service in 0..service_count {
+    any group in @groups { group.has(service) and group.wave is not none }
+  }
+}
+
+pub spec fn Group.calls_out_to(self, truth: Diagram, callee: Int) -> Bool {
+  not @has(callee) and any member in @members { calls(truth, member, callee) }
 }
 
 pub spec fn Group.is_apart_from(self, other: Group) -> Bool {
@@ -111,16 +146,44 @@ pub spec fn are_true(reports: [Frozen<Snapshot>?], truth: Diagram) -> Bool {
 // `reports` has none for each agent that's unanswered.
 pub fn Plan.new(take reports: List<Frozen<Snapshot>?>) -> Plan {
   claim result.lists_each_once((old reports).size)
+  claim result.lists_waves_in_order()
   claim every truth: Diagram {
     if are_true(old reports, truth) { result.is_true(truth) }
+  }
+
+  claim every truth: Diagram {
+    if are_true(old reports, truth) { result.lists_callees_first(truth) }
   }
 
   answers = Answers(reports)
   var groups = answers.groups()
   groups.sort_by(group => (group.wave is none, group.wave else 0))
-  Plan { groups, unanswered: answers.unanswered.list() }
+  plan = Plan { groups, unanswered: answers.unanswered.list() }
+  prove every truth: Diagram {
+    if are_true(answers.reports, truth) { plan.lists_callees_first(truth) }
+  } by {
+    callees_are_listed_first(answers, plan, truth)
+  }
+
+  plan
 }
 
 pub fn Plan.is_complete(self) -> Bool {
+  claim every count: Int {
+    if @lists_each_once(count) { result == @places_all(count) }
+  } by {
+    if @lists_each_once(count) and @places_all(count) {
+      prove every silent in @unanswered {
+        any group in @groups { group.has(silent) }
+      }
+
+      prove @unanswered.is_empty()
+      prove every at, group in @groups { group.wave is not none } by {
+        prove group.has(group.members[0])
+        prove any other in @groups { other.has(group.members[0]) and other.wave is not none }
+      }
+    }
+  }
+
   @unanswered.is_empty() and @groups.all(group => group.wave is not none)
 }

@@ -49,6 +49,8 @@ spec fn Simulation.is_true(self, truth: Diagram) -> Bool {
 pub fn run(truth: Diagram, scenario: Scenario) -> Outcome {
   claim result.plan.is_true(truth)
   claim result.plan.lists_each_once(truth.names.size)
+  claim result.plan.lists_waves_in_order() and result.plan.lists_callees_first(truth)
+  claim result.plan.is_complete() == result.plan.places_all(truth.names.size)
 
   // This is the only use of the true calls: each agent is told those of its own service.
   machines = List.filled_by(truth.names.size, service => {
