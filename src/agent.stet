@@ -3,7 +3,9 @@
 import bitset { BitSet }
 import ./diagram { Diagram, Service }
 import ./knowledge { Knowledge }
-import ./truth { are_neighbors, are_together, calls }
+import ./truth {
+  are_neighbors, are_together, calls, calls_another_member, continues_cycle, has_company,
+}
 
 pub type Agent {
   pub readonly knowledge: Knowledge,
@@ -62,6 +64,14 @@ pub fn Agent.next_in_group(self) -> Service? {
     if @is_true(truth) and result is some(next) {
       calls(truth, @knowledge.service, next) and are_together(truth, @knowledge.service, next)
     }
+  }
+
+  claim every truth: Diagram {
+    if @is_true(truth) and @knowledge.is_group_finished() {
+      continues_cycle(truth, @knowledge.service, result)
+    }
+  } by {
+    if has_company(truth, @knowledge.service) { calls_another_member(truth, @knowledge.service) }
   }
 
   var inside = @knowledge.members()

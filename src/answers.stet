@@ -112,6 +112,13 @@ fn Answers.by_leader(self) -> Map<Service, List<Service>> {
   followers
 }
 
+// Whether all the members of this service's group have reported that it's finished.
+spec fn Answers.is_finished(self, truth: Diagram, service: Int) -> Bool {
+  every other: Int {
+    if are_together(truth, service, other) { @with_group.has(other) }
+  }
+}
+
 // Whether all the services that this one reaches have reported a wave.
 spec fn Answers.can_place(self, truth: Diagram, service: Int) -> Bool {
   every other: Int {
@@ -176,6 +183,56 @@ fn Answers.groups(self) -> List<Group> {
   groups
 }
 
+// Whether each of these agents has finished its group, and that group is just these.
+fn Answers.are_whole_group(self, members: [Service]) -> Bool {
+  claim every truth: Diagram {
+    if are_true(@reports, truth) and result {
+      @is_finished(truth, members[0])
+        and (every other: Int {
+          are_together(truth, members[0], other) == any member in members { member == other }
+        })
+        and if members.size > 1 { has_company(truth, members[0]) }
+    }
+  }
+
+  claim every truth: Diagram, leader: Int {
+    if are_true(@reports, truth)
+        and @are_followers(members, leader, @reports.size)
+        and @is_finished(truth, members[0]) {
+      result
+    }
+  }
+
+  first = @knowledge(members[0])
+  known = first.members().list()
+  prove every truth: Diagram {
+    if are_true(@reports, truth) and @with_group.has(members[0]) {
+      every other: Int {
+        are_together(truth, members[0], other) == any listed in known { listed == other }
+      }
+    }
+  } by {
+    prove every other: Int {
+      first.members().has(other) == are_together(truth, members[0], other)
+    }
+  }
+
+  prove every truth: Diagram, leader: Int {
+    if are_true(@reports, truth)
+        and @are_followers(members, leader, @reports.size)
+        and @is_finished(truth, members[0]) {
+      known == members
+    }
+  } by {
+    prove is_ascending_below(known, @reports.size)
+    followers_are_the_group(self, truth, members, leader, known)
+  }
+
+  prove if known.size > 1 { known[1] != known[0] }
+
+  members.all(member => @with_group.has(member)) and known == members
+}
+
 fn Answers.group(self, members: [Service]) -> Group {
   claim result.members == members
   claim every truth: Diagram, leader: Int {
@@ -194,30 +251,7 @@ fn Answers.group(self, members: [Service]) -> Group {
   }
 
   first = @knowledge(members[0])
-  is_finished = members.all(member => @with_group.has(member)) and first.members().list() == members
-  prove every truth: Diagram, leader: Int {
-    if are_true(@reports, truth)
-        and @are_followers(members, leader, @reports.size)
-        and @can_place(truth, members[0]) {
-      is_finished
-    }
-  } by {
-    prove first.is_true(truth) and first.service == members[0] and first.is_group_finished()
-    prove every other: Int {
-      if are_together(truth, members[0], other) { @with_group.has(other) }
-    }
-
-    prove every other: Int {
-      first.members().has(other) == are_together(truth, members[0], other)
-    }
-
-    prove every other: Int {
-      first.members().has(other) == any listed in first.members().list() { listed == other }
-    }
-
-    prove is_ascending_below(first.members().list(), @reports.size)
-    followers_are_the_group(self, truth, members, leader, first.members().list())
-  }
+  is_finished = @are_whole_group(members)
 
   // An agent may have told its callers its wave and then died before it reported. They get no
   // wave then, since the plan would have them move while that service has no place in it.
@@ -239,14 +273,49 @@ fn Answers.cycle_from(self, start: Service) -> List<Service>? {
     }
   }
 
+  claim if result is some(cycle) {
+    every service in cycle { not @unanswered.has(service) }
+  }
+
+  claim every truth: Diagram {
+    if are_true(@reports, truth) and @is_finished(truth, start) {
+      (if has_company(truth, start) { result is some(cycle) and cycle.size > 1 })
+        and if calls(truth, start, start) { result is not none }
+    }
+  }
+
   var path = List<Service>(), passed = BitSet.new(), service = start
   while passed.add(service) {
+    invariant every other: Int {
+      passed.has(other) == any earlier in path { earlier == other }
+    }
+
+    invariant every at, step in path {
+      not @unanswered.has(step) and every earlier in 0..at { path[earlier] != step }
+    }
+
+    invariant every truth: Diagram {
+      if are_true(@reports, truth)
+          and @is_finished(truth, start)
+          and has_company(truth, start)
+          and path.size > 0 {
+        path[path.size - 1] != service
+      }
+    }
+
     invariant every truth: Diagram {
       if are_true(@reports, truth) {
         are_together(truth, start, service)
           and (every earlier in path { are_together(truth, start, earlier) })
           and (if path.size > 0 { calls(truth, path[path.size - 1], service) })
           and every at in 1..path.size { calls(truth, path[at - 1], path[at]) }
+      }
+    }
+
+    prove every truth: Diagram {
+      if are_true(@reports, truth) {
+        has_company(truth, service) == has_company(truth, start)
+          and (service == start or has_company(truth, start))
       }
     }
 

@@ -7,7 +7,7 @@
 import ./agent { Agent }
 import ./diagram { Diagram, Service }
 import ./knowledge { Knowledge }
-import ./truth { are_together, calls }
+import ./truth { are_together, calls, continues_cycle }
 
 pub type Tick = Int
 
@@ -29,6 +29,9 @@ pub type Node {
 
 pub spec fn Snapshot.is_true(self, truth: Diagram) -> Bool {
   @knowledge.is_true(truth)
+    and (if @knowledge.is_group_finished() {
+      continues_cycle(truth, @knowledge.service, @next_in_group)
+    })
     and if @next_in_group is some(next) {
       calls(truth, @knowledge.service, next) and are_together(truth, @knowledge.service, next)
     }

@@ -3,7 +3,9 @@ import bitset { BitSet }
 import ./diagram { Diagram, Service }
 import ./knowledge { Knowledge }
 import ./node { Snapshot }
-import ./truth { are_together, callees_come_first, calls, is_wave, reaches }
+import ./truth {
+  are_together, callees_come_first, calls, continues_cycle, has_company, is_wave, reaches,
+}
 
 part answers, proofs/plan
 
@@ -88,10 +90,12 @@ pub spec fn is_ascending_below(services: [Service], limit: Int) -> Bool {
   }
 }
 
-// Whether the group is called finished with this service in it, or has a wave that's after it.
+// Whether the group is called finished with this service in it, has a wave that's after it, or
+// shows a cycle through it.
 pub spec fn Group.relies_on(self, truth: Diagram, service: Int) -> Bool {
   (@is_finished and are_together(truth, @members[0], service))
     or (@wave is not none and reaches(truth, @members[0], service))
+    or (@cycle is some(cycle) and any step in cycle { step == service })
 }
 
 pub spec fn Group.is_true(self, truth: Diagram) -> Bool {
@@ -103,10 +107,17 @@ pub spec fn Group.is_true(self, truth: Diagram) -> Bool {
       }
     })
     and (if @wave is some(wave) { @is_finished and is_wave(truth, @members[0], wave) })
+    and (if @is_finished { @shows_its_cycle(truth) })
     and if @cycle is some(cycle) {
       is_cycle(truth, cycle)
         and every service in cycle { are_together(truth, @members[0], service) }
     }
+}
+
+// A group of several shows a cycle of several, and a single service shows that it calls itself.
+pub spec fn Group.shows_its_cycle(self, truth: Diagram) -> Bool {
+  (if @members.size > 1 { @cycle is some(cycle) and cycle.size > 1 })
+    and if calls(truth, @members[0], @members[0]) { @cycle is not none }
 }
 
 // The harm that the waves are there to prevent, with no mention of how they're defined.
@@ -130,6 +141,9 @@ pub proof fn nobody_moves_before_a_callee(
 
 pub spec fn is_cycle(truth: Diagram, services: [Service]) -> Bool {
   services.size > 0
+    and (every at, service in services {
+      every earlier in 0..at { services[earlier] != service }
+    })
     and calls(truth, services[services.size - 1], services[0])
     and every at in 1..services.size { calls(truth, services[at - 1], services[at]) }
 }

@@ -29,6 +29,11 @@ pub spec fn are_together(truth: Diagram, a: Int, b: Int) -> Bool {
   reaches(truth, a, b) and reaches(truth, b, a)
 }
 
+// Whether the service's group has another service in it.
+pub spec fn has_company(truth: Diagram, service: Int) -> Bool {
+  any other: Int { other != service and are_together(truth, service, other) }
+}
+
 // Whether a wave leaves enough earlier ones for all the other groups that the service reaches.
 pub spec fn can_move_by(truth: Diagram, service: Int, wave: Int) -> Bool {
   opaque
@@ -45,6 +50,13 @@ pub spec fn can_move_by(truth: Diagram, service: Int, wave: Int) -> Bool {
 // Whether this is the first wave in which the service can move.
 pub spec fn is_wave(truth: Diagram, service: Int, wave: Int) -> Bool {
   can_move_by(truth, service, wave) and not can_move_by(truth, service, wave - 1)
+}
+
+// Whether `next` carries a cycle on from the service, if there is one: to another member if the
+// group has any, and otherwise to the service itself.
+pub spec fn continues_cycle(truth: Diagram, service: Int, next: Size?) -> Bool {
+  (if has_company(truth, service) { next is some(other) and other != service })
+    and if calls(truth, service, service) { next is not none }
 }
 
 pub type Direction = downstream | upstream

@@ -11,9 +11,7 @@ proof fn followers_are_the_group(
 ) {
   require are_true(answers.reports, truth),
     answers.are_followers(members, leader, answers.reports.size)
-  require every other: Int {
-    if are_together(truth, members[0], other) { answers.with_group.has(other) }
-  }
+  require answers.is_finished(truth, members[0])
 
   require every other: Int {
     are_together(truth, members[0], other) == any listed in known { listed == other }

@@ -148,3 +148,41 @@ pub proof fn callees_come_first(
   require reaches(truth, service, other), not reaches(truth, other, service)
   claim other_wave < wave
 }
+
+proof fn first_call_away(truth: Diagram, from: Int, to: Int, steps: Int) {
+  require reaches_within(truth, from, to, steps), from != to
+  decreases steps
+  claim any next: Int {
+    next != from and calls(truth, from, next) and reaches(truth, next, to)
+  }
+
+  if reaches_within(truth, from, to, steps - 1) {
+    first_call_away(truth, from, to, steps - 1)
+  } else {
+    prove every next: Int {
+      if reaches_within(truth, next, to, steps - 1) { reaches(truth, next, to) }
+    } by {
+      has_path(truth, next, to, steps - 1)
+    }
+  }
+}
+
+// The way to another member begins with a call to one.
+pub proof fn calls_another_member(truth: Diagram, service: Int) {
+  require has_company(truth, service)
+  claim any next: Int {
+    next != service and calls(truth, service, next) and are_together(truth, service, next)
+  }
+
+  prove every other: Int, steps: Steps {
+    if other != service
+        and reaches_within(truth, service, other, steps.count)
+        and reaches(truth, other, service) {
+      any next: Int {
+        next != service and calls(truth, service, next) and are_together(truth, service, next)
+      }
+    }
+  } by {
+    first_call_away(truth, service, other, steps.count)
+  }
+}
