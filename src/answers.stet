@@ -112,6 +112,16 @@ fn Answers.by_leader(self) -> Map<Service, List<Service>> {
   followers
 }
 
+spec fn Answers.are_unanswered(self, services: [Service]) -> Bool {
+  every other: Int {
+    @unanswered.has(other) == any service in services { service == other }
+  }
+}
+
+spec fn are_all_together(truth: Diagram, members: [Service]) -> Bool {
+  members.size > 0 and every member in members { are_together(truth, members[0], member) }
+}
+
 // Whether all the members of this service's group have reported that it's finished.
 spec fn Answers.is_finished(self, truth: Diagram, service: Int) -> Bool {
   every other: Int {
@@ -157,6 +167,12 @@ fn Answers.groups(self) -> List<Group> {
     }
   }
 
+  claim every truth: Diagram, silent: List<Service> {
+    if are_true(@reports, truth) and @are_unanswered(silent) {
+      every group in result { group.names_true_causes(truth, silent) }
+    }
+  }
+
   lists = @by_leader()
   groups = lists.map((_, members) => @group(members))
   spec entries = lists.entry_list()
@@ -171,13 +187,19 @@ fn Answers.groups(self) -> List<Group> {
 
   prove every truth: Diagram, at: Int {
     if are_true(@reports, truth) and 0 <= at < groups.size {
-      groups[at].is_true(truth) and every silent: Int {
-        if @unanswered.has(silent) { not groups[at].relies_on(truth, silent) }
-      }
+      are_all_together(truth, entries[at].value)
     }
   } by {
     prove every member in entries[at].value { are_together(truth, entries[at].key, member) }
     prove every member in entries[at].value { are_together(truth, entries[at].value[0], member) }
+  }
+
+  prove every truth: Diagram, at: Int {
+    if are_true(@reports, truth) and 0 <= at < groups.size {
+      groups[at].is_true(truth) and every silent: Int {
+        if @unanswered.has(silent) { not groups[at].relies_on(truth, silent) }
+      }
+    }
   }
 
   groups
@@ -242,11 +264,16 @@ fn Answers.group(self, members: [Service]) -> Group {
   }
 
   claim every truth: Diagram {
-    if are_true(@reports, truth)
-        and (every member in members { are_together(truth, members[0], member) }) {
+    if are_true(@reports, truth) and are_all_together(truth, members) {
       result.is_true(truth) and every silent: Int {
         if @unanswered.has(silent) { not result.relies_on(truth, silent) }
       }
+    }
+  }
+
+  claim every truth: Diagram, silent: List<Service> {
+    if are_true(@reports, truth) and are_all_together(truth, members) and @are_unanswered(silent) {
+      result.names_true_causes(truth, silent)
     }
   }
 
@@ -327,8 +354,46 @@ fn Answers.cycle_from(self, start: Service) -> List<Service>? {
 }
 
 fn Answers.waiting_for(self, members: [Service], is_finished: Bool) -> List<Service> {
+  claim every cause in result { @unanswered.has(cause) }
+  claim every truth: Diagram {
+    if are_true(@reports, truth) and are_all_together(truth, members) {
+      every cause in result {
+        reaches(truth, members[0], cause)
+          or (not is_finished and reaches(truth, cause, members[0]) and any silent: Int {
+            @unanswered.has(silent) and reaches(truth, members[0], silent)
+          })
+      }
+    }
+  }
+
+  claim every truth: Diagram, callee: Int {
+    if are_true(@reports, truth)
+        and @unanswered.has(callee)
+        and (any member in members { calls(truth, member, callee) }) {
+      any cause in result { cause == callee }
+    }
+  }
+
   var needed = BitSet.new(), upstream = BitSet.new()
-  for member in members {
+  for at, member in members {
+    invariant every other: Int {
+      if upstream.has(other) { not is_finished }
+    }
+
+    invariant every truth: Diagram, other: Int {
+      if are_true(@reports, truth) and are_all_together(truth, members) {
+        (if needed.has(other) { reaches(truth, members[0], other) })
+          and if upstream.has(other) { reaches(truth, other, members[0]) }
+      }
+    }
+
+    invariant every truth: Diagram, callee: Int {
+      if are_true(@reports, truth)
+          and (any earlier in 0..at { calls(truth, members[earlier], callee) }) {
+        needed.has(callee)
+      }
+    }
+
     knowledge = @knowledge(member)
     needed.add_all(knowledge.downstream.named)
     if not is_finished and not knowledge.downstream.is_complete() {

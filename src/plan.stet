@@ -120,6 +120,33 @@ pub spec fn Group.shows_its_cycle(self, truth: Diagram) -> Bool {
     and if calls(truth, @members[0], @members[0]) { @cycle is not none }
 }
 
+pub spec fn Plan.names_true_causes(self, truth: Diagram) -> Bool {
+  every group in @groups { group.names_true_causes(truth, @unanswered) }
+}
+
+// Whether the group waits only for unanswered agents that it depends on, and for all that it calls
+// itself. It learns of the others only with time.
+pub spec fn Group.names_true_causes(self, truth: Diagram, unanswered: [Service]) -> Bool {
+  opaque
+  (every cause in @waiting_for {
+    (any silent in unanswered { silent == cause }) and @depends_on(truth, cause, unanswered)
+  })
+    and every silent in unanswered {
+      if @calls_out_to(truth, silent) {
+        any cause in @waiting_for { cause == silent }
+      }
+    }
+}
+
+// A group depends on what it reaches. An unanswered agent that only reaches it may be a member
+// still to be found, but only if the group reaches an unanswered agent too.
+pub spec fn Group.depends_on(self, truth: Diagram, cause: Int, unanswered: [Service]) -> Bool {
+  reaches(truth, @members[0], cause)
+    or (not @is_finished
+      and reaches(truth, cause, @members[0])
+      and any silent in unanswered { reaches(truth, @members[0], silent) })
+}
+
 // The harm that the waves are there to prevent, with no mention of how they're defined.
 pub proof fn nobody_moves_before_a_callee(
   truth: Diagram,
@@ -163,6 +190,10 @@ pub fn Plan.new(take reports: List<Frozen<Snapshot>?>) -> Plan {
   claim result.lists_waves_in_order()
   claim every truth: Diagram {
     if are_true(old reports, truth) { result.is_true(truth) }
+  }
+
+  claim every truth: Diagram {
+    if are_true(old reports, truth) { result.names_true_causes(truth) }
   }
 
   claim every truth: Diagram {

@@ -50,6 +50,7 @@ pub fn run(truth: Diagram, scenario: Scenario) -> Outcome {
   claim result.plan.is_true(truth)
   claim result.plan.lists_each_once(truth.names.size)
   claim result.plan.lists_waves_in_order() and result.plan.lists_callees_first(truth)
+  claim result.plan.names_true_causes(truth)
   claim result.plan.is_complete() == result.plan.places_all(truth.names.size)
 
   // This is the only use of the true calls: each agent is told those of its own service.
