@@ -24,7 +24,12 @@ pub spec fn Agent.is_true(self, truth: Diagram) -> Bool {
   }
 }
 
+pub spec fn Agent.talks_to(self, other: Int) -> Bool {
+  other != @knowledge.service and (@callers.has(other) or @callees.has(other))
+}
+
 pub fn Agent.new(service: Service, callers: [Service], callees: [Service]) -> Agent {
+  claim result.knowledge.service == service
   claim every truth: Diagram {
     if are_neighbors(truth, :upstream, service, callers)
         and are_neighbors(truth, :downstream, service, callees) {
@@ -40,6 +45,10 @@ pub fn Agent.new(service: Service, callers: [Service], callees: [Service]) -> Ag
 
 // The agents that this one talks to.
 pub fn Agent.neighbors(self) -> List<Service> {
+  claim every other: Int {
+    @talks_to(other) == any listed in result { listed == other }
+  }
+
   var both = copy @callers
   both.add_all(@callees)
   both.remove(@knowledge.service)
@@ -47,6 +56,13 @@ pub fn Agent.neighbors(self) -> List<Service> {
 }
 
 pub fn Agent.learn(edit self, neighbor: Knowledge) {
+  claim @knowledge.service == old @knowledge.service
+  claim identical(@callers, old @callers) and identical(@callees, old @callees)
+
+  // A stranger teaches it nothing.
+  claim @callers.has(neighbor.service)
+    or @callees.has(neighbor.service)
+    or identical(self, old self)
   claim every truth: Diagram {
     if (old self).is_true(truth) and neighbor.is_true(truth) { @is_true(truth) }
   }

@@ -7,7 +7,7 @@
 import ./agent { Agent }
 import ./diagram { Diagram, Service }
 import ./knowledge { Knowledge }
-import ./truth { are_together, calls, continues_cycle }
+import ./truth { are_linked, are_together, calls, continues_cycle }
 
 pub type Tick = Int
 
@@ -26,6 +26,29 @@ pub type Node {
   unconfirmed: Set<Service>,  // The neighbors that may not have the latest snapshot.
   send_at: Tick = 0,
 }
+  claim @latest.knowledge.service == @agent.knowledge.service
+  claim every neighbor in @unconfirmed { @agent.talks_to(neighbor) }
+
+pub spec fn Node.service(self) -> Int { @agent.knowledge.service }
+
+pub spec fn Message.sender(self) -> Int {
+  match self {
+    :labels(snapshot) => snapshot.knowledge.service
+    :receipt(from, _) => from
+  }
+}
+
+pub spec fn Packet.sender(self) -> Int {
+  match self {
+    :to_agent(_, message) => message.sender()
+    :to_collector(report) => report.knowledge.service
+  }
+}
+
+// Whether it goes to the collector, or to one of its sender's own callers and callees.
+pub spec fn Packet.is_local(self, truth: Diagram) -> Bool {
+  if self is :to_agent(to, message) { are_linked(truth, message.sender(), to) }
+}
 
 pub spec fn Snapshot.is_true(self, truth: Diagram) -> Bool {
   @knowledge.is_true(truth)
@@ -43,7 +66,7 @@ pub spec fn Message.is_true(self, truth: Diagram) -> Bool {
 
 pub spec fn Packet.is_true(self, truth: Diagram) -> Bool {
   match self {
-    :to_agent(_, message) => message.is_true(truth)
+    :to_agent(_, message) => message.is_true(truth) and @is_local(truth)
     :to_collector(report) => report.is_true(truth)
   }
 }
@@ -53,6 +76,7 @@ pub spec fn Node.is_true(self, truth: Diagram) -> Bool {
 }
 
 pub fn Snapshot.of(agent: Agent) -> Frozen<Snapshot> {
+  claim result.knowledge.service == agent.knowledge.service
   claim every truth: Diagram {
     if agent.is_true(truth) { result.is_true(truth) }
   }
@@ -66,6 +90,7 @@ pub fn Snapshot.of(agent: Agent) -> Frozen<Snapshot> {
 
 // Starts a node, for the first time or after a crash.
 pub fn Node.new(take agent: Agent) -> Node {
+  claim result.service() == (old agent).knowledge.service
   claim every truth: Diagram {
     if (old agent).is_true(truth) { result.is_true(truth) }
   }
@@ -78,8 +103,12 @@ pub fn Node.saved(self) -> Agent { copy @agent }
 
 // Returns the reply, if the message needs one.
 pub fn Node.receive(edit self, message: Message) -> Packet? {
+  claim @service() == (old self).service()
+  claim if result is some(reply) { reply.sender() == @service() }
   claim every truth: Diagram {
-    if (old self).is_true(truth) and message.is_true(truth) {
+    if (old self).is_true(truth)
+        and message.is_true(truth)
+        and are_linked(truth, message.sender(), @service()) {
       @is_true(truth) and if result is some(reply) { reply.is_true(truth) }
     }
   }
@@ -100,6 +129,8 @@ pub fn Node.receive(edit self, message: Message) -> Packet? {
 // Returns what to send at this tick. The collector never confirms a report, so that the repeats
 // show it which agents are still alive.
 pub fn Node.tick(edit self, now: Tick) -> List<Packet> {
+  claim @service() == (old self).service()
+  claim every packet in result { packet.sender() == @service() }
   claim every truth: Diagram {
     if (old self).is_true(truth) {
       @is_true(truth) and every packet in result { packet.is_true(truth) }

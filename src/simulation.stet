@@ -6,6 +6,7 @@ import ./diagram { Diagram, Service }
 import ./network { Faults, Network, Percent, Ticks }
 import ./node { Node, Tick }
 import ./plan { Plan }
+import ./truth { are_linked, are_neighbors }
 
 const max_downtime = 10
 
@@ -30,10 +31,10 @@ type Simulation {
   now: Tick = 0,
 }
 
-spec fn Machine.is_true(self, truth: Diagram) -> Bool {
+spec fn Machine.is_true(self, truth: Diagram, service: Int) -> Bool {
   match self {
-    :running(node) => node.is_true(truth)
-    :down(saved, _) => saved.is_true(truth)
+    :running(node) => node.is_true(truth) and node.service() == service
+    :down(saved, _) => saved.is_true(truth) and saved.knowledge.service == service
     :dead => true
   }
 }
@@ -42,7 +43,7 @@ spec fn Machine.is_true(self, truth: Diagram) -> Bool {
 spec fn Simulation.is_true(self, truth: Diagram) -> Bool {
   @network.is_true(truth)
     and @collector.is_true(truth)
-    and every machine in @machines { machine.is_true(truth) }
+    and every service, machine in @machines { machine.is_true(truth, service) }
 }
 
 // The same diagram and scenario always give the same outcome.
@@ -52,6 +53,15 @@ pub fn run(truth: Diagram, scenario: Scenario) -> Outcome {
   claim result.plan.lists_waves_in_order() and result.plan.lists_callees_first(truth)
   claim result.plan.names_true_causes(truth)
   claim result.plan.is_complete() == result.plan.places_all(truth.names.size)
+
+  // An agent is told only its own calls, and talks only to those at their other ends.
+  claim before Agent.new(service, callers, callees) {
+    are_neighbors(truth, :upstream, service, callers)
+      and are_neighbors(truth, :downstream, service, callees)
+  }
+
+  claim before Network.send(_, packet, _) { packet.is_local(truth) }
+  claim before Node.receive(node, message) { are_linked(truth, message.sender(), node.service()) }
 
   // This is the only use of the true calls: each agent is told those of its own service.
   machines = List.filled_by(truth.names.size, service => {
@@ -105,6 +115,12 @@ fn Simulation.crash_and_restart(edit self, scenario: Scenario) {
 }
 
 fn Simulation.send(edit self) {
+  claim before Network.send(_, packet, _) {
+    every truth: Diagram {
+      if (old self).is_true(truth) { packet.is_local(truth) }
+    }
+  }
+
   claim every truth: Diagram {
     if (old self).is_true(truth) { @is_true(truth) }
   }
@@ -117,11 +133,27 @@ fn Simulation.send(edit self) {
 }
 
 fn Simulation.deliver(edit self) {
+  claim before Network.send(_, packet, _) {
+    every truth: Diagram {
+      if (old self).is_true(truth) { packet.is_local(truth) }
+    }
+  }
+
+  claim before Node.receive(node, message) {
+    every truth: Diagram {
+      if (old self).is_true(truth) { are_linked(truth, message.sender(), node.service()) }
+    }
+  }
+
   claim every truth: Diagram {
     if (old self).is_true(truth) { @is_true(truth) }
   }
 
   for packet in take @network.take_arrivals(@now) {
+    invariant every truth: Diagram {
+      if (old self).is_true(truth) { @is_true(truth) }
+    }
+
     match packet {
       :to_collector(report) => @collector.receive(report, @now)
       :to_agent(to, message) => if edit @machines[to] is :running(node) {

@@ -8,6 +8,11 @@ pub spec fn calls(truth: Diagram, caller: Int, callee: Int) -> Bool {
   0 <= caller < truth.callees.size and any listed in truth.callees[caller] { listed == callee }
 }
 
+// Whether one of two different services calls the other.
+pub spec fn are_linked(truth: Diagram, a: Int, b: Int) -> Bool {
+  a != b and (calls(truth, a, b) or calls(truth, b, a))
+}
+
 spec data Steps { count: Int }
 
 spec fn reaches_within(truth: Diagram, from: Int, to: Int, steps: Int) -> Bool {
