@@ -60,11 +60,20 @@ pub fn parse(text: Str) -> Diagram {
 
 // `names` are sorted, and `calls` are pairs of a caller and a callee.
 pub fn Diagram.of(take names: List<Text>, take calls: List<(Service, Service)>) -> Diagram {
+  claim result.names == old names
+  claim every caller, listed in result.callees {
+    every callee: Service { listed.has(callee) == (old calls).has((caller, callee)) }
+  }
+
   calls.sort()
   calls.dedup()
   var callees = List.filled(names.size, List<Service>())
   var callers = List.filled(names.size, List<Service>())
-  for (caller, callee) in calls {
+  for at, (caller, callee) in calls {
+    invariant every from, listed in callees {
+      every to: Service { listed.has(to) == calls[..at].has((from, to)) }
+    }
+
     callees[caller].push(callee)
     callers[callee].push(caller)
   }

@@ -166,6 +166,28 @@ pub proof fn nobody_moves_before_a_callee(
   }
 }
 
+// Whatever two runs have both settled about a service is the same, however their faults differed.
+pub proof fn faults_never_change_a_result(
+  truth: Diagram,
+  group: Group,
+  other: Group,
+  service: Int,
+) {
+  require group.is_true(truth), other.is_true(truth), group.has(service), other.has(service)
+  require is_ascending_below(group.members, truth.names.size),
+    is_ascending_below(other.members, truth.names.size)
+  claim if group.is_finished and other.is_finished { group.members == other.members }
+  claim if group.wave is some(wave) and other.wave is some(other_wave) { wave == other_wave }
+
+  prove are_together(truth, group.members[0], other.members[0])
+
+  if group.is_finished and other.is_finished {
+    prove every member in group.members { other.has(member) }
+    prove every member in other.members { group.has(member) }
+    same_services_in_order(group.members, other.members, truth.names.size)
+  }
+}
+
 pub spec fn is_cycle(truth: Diagram, services: [Service]) -> Bool {
   services.size > 0
     and (every at, service in services {
