@@ -29,24 +29,6 @@ fn Answers.new(take reports: List<Frozen<Snapshot>?>) -> Answers {
 
   var unanswered = BitSet.new(), with_group = BitSet.new(), with_wave = BitSet.new()
   for service, report in reports {
-    invariant every other: Int {
-      unanswered.has(other) == (0 <= other < service and reports[other] is none)
-    }
-
-    invariant every other: Int {
-      with_group.has(other)
-        == (0 <= other < service
-          and reports[other] is some(earlier)
-          and earlier.knowledge.is_group_finished())
-    }
-
-    invariant every other: Int {
-      with_wave.has(other)
-        == (0 <= other < service
-          and reports[other] is some(earlier)
-          and earlier.knowledge.wave() is not none)
-    }
-
     if report is some(snapshot) {
       if snapshot.knowledge.is_group_finished() { with_group.add(service) }
       if snapshot.knowledge.wave() is not none { with_wave.add(service) }
@@ -246,11 +228,8 @@ fn Answers.are_whole_group(self, members: [Service]) -> Bool {
       known == members
     }
   } by {
-    prove is_ascending_below(known, @reports.size)
     followers_are_the_group(self, truth, members, leader, known)
   }
-
-  prove if known.size > 1 { known[1] != known[0] }
 
   members.all(member => @with_group.has(member)) and known == members
 }
@@ -319,15 +298,6 @@ fn Answers.cycle_from(self, start: Service) -> List<Service>? {
 
     invariant every at, step in path {
       not @unanswered.has(step) and every earlier in 0..at { path[earlier] != step }
-    }
-
-    invariant every truth: Diagram {
-      if are_true(@reports, truth)
-          and @is_finished(truth, start)
-          and has_company(truth, start)
-          and path.size > 0 {
-        path[path.size - 1] != service
-      }
     }
 
     invariant every truth: Diagram {

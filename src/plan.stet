@@ -243,12 +243,6 @@ pub fn Plan.is_complete(self) -> Bool {
       prove every silent in @unanswered {
         any group in @groups { group.has(silent) }
       }
-
-      prove @unanswered.is_empty()
-      prove every at, group in @groups { group.wave is not none } by {
-        prove group.has(group.members[0])
-        prove any other in @groups { other.has(group.members[0]) and other.wave is not none }
-      }
     }
   }
 

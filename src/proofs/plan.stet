@@ -41,14 +41,6 @@ proof fn same_services_in_order(a: [Service], b: [Service], limit: Int) {
 
   claim a == b
 
-  prove every x in a {
-    any y in b { y == x }
-  }
-
-  prove every y in b {
-    any x in a { y == x }
-  }
-
   same_members_sorted(a, b, (x, y) => x < y)
 }
 
@@ -78,7 +70,6 @@ proof fn callees_are_listed_first(answers: Answers, plan: Plan, truth: Diagram) 
     spec group = plan.groups[at]
     spec other = plan.groups[other_at]
     prove reaches(truth, group.members[0], other.members[0])
-    prove answers.can_place(truth, other.members[0])
     prove not reaches(truth, other.members[0], group.members[0])
     if group.wave is some(late) and other.wave is some(early) {
       callees_come_first(truth, group.members[0], late, other.members[0], early)

@@ -156,15 +156,7 @@ proof fn first_call_away(truth: Diagram, from: Int, to: Int, steps: Int) {
     next != from and calls(truth, from, next) and reaches(truth, next, to)
   }
 
-  if reaches_within(truth, from, to, steps - 1) {
-    first_call_away(truth, from, to, steps - 1)
-  } else {
-    prove every next: Int {
-      if reaches_within(truth, next, to, steps - 1) { reaches(truth, next, to) }
-    } by {
-      has_path(truth, next, to, steps - 1)
-    }
-  }
+  if reaches_within(truth, from, to, steps - 1) { first_call_away(truth, from, to, steps - 1) }
 }
 
 // The way to another member begins with a call to one.
