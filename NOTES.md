@@ -16,7 +16,8 @@
 - A name is any run of printable characters without spaces, commas, `#` or `->`, and case matters. `#` begins a comment.
 - A service that's only named as a callee has an agent too. A service may have several lines, and a repeated call counts once.
 - Waves start at 1. Groups in a wave, and the members of a group, are in the byte order of their names.
-- A sample cycle is found by starting at the group's first member, and following each service's first call inside the group, by name, until one comes up again. A call to itself is the last resort. So the cycle needn't be the shortest, or pass through every member. None is shown that goes through an unanswered agent.
+- A sample cycle is found by starting at the group's first member, and following each service's first call inside the group, by name, until one comes up again. A call to itself is the last resort. So the cycle needn't be the shortest, or pass through every member. None is shown that goes through an unanswered agent, or a service that isn't listed in the group.
+- An unfinished group may be listed as several smaller ones, each marked incomplete.
 - A crash lasts from 1 to 10 ticks. It loses the agent's retries and the messages that arrive meanwhile, but not what it had learned.
 - Retries and reports go out every 5 ticks. The run ends when every agent has reported a wave, or after `--patience` ticks in which no report said anything new.
 - If patience runs out, an agent that wasn't heard in the second half of that wait is unanswered, and its earlier reports are set aside. So heavy loss or long delays need more patience, or live agents will be called unanswered.

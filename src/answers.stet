@@ -266,9 +266,25 @@ fn Answers.group(self, members: [Service]) -> Group {
     members,
     is_finished,
     wave: if has_wave { first.wave() } else { none },
-    cycle: @cycle_from(members[0]),
+    cycle: kept_if_among(@cycle_from(members[0]), members),
     waiting_for: @waiting_for(members, is_finished),
   }
+}
+
+// An unfinished group may be listed in several parts, and the walk from one can end in another.
+fn kept_if_among(take found: List<Service>?, members: [Service]) -> List<Service>? {
+  claim result
+    == if old found is some(cycle)
+        and (every service in cycle {
+          any member in members { member == service }
+        }) {
+          old found
+        } else {
+          none
+        }
+
+  cycle = try found
+  if BitSet.of(members).has_all(BitSet.of(cycle)) { cycle } else { none }
 }
 
 // Follows one call from each service until it comes to one that it has passed.

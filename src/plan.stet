@@ -109,8 +109,7 @@ pub spec fn Group.is_true(self, truth: Diagram) -> Bool {
     and (if @wave is some(wave) { @is_finished and is_wave(truth, @members[0], wave) })
     and (if @is_finished { @shows_its_cycle(truth) })
     and if @cycle is some(cycle) {
-      is_cycle(truth, cycle)
-        and every service in cycle { are_together(truth, @members[0], service) }
+      is_cycle(truth, cycle) and every service in cycle { @has(service) }
     }
 }
 

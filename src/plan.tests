@@ -72,6 +72,22 @@ test "a group that two silent agents may join waits for both, but not for one be
   expect Plan([none, report, none, none]).groups == [waiting([1], false, [0, 2])]
 }
 
+test "one part of an unfinished group doesn't show another part's cycle" {
+  text = "a -> b\nb -> a, c\nc -> d\nd -> b"
+  truth = diagram.parse(text)
+
+  // d hears from b both ways, by a report of b's that has nothing from a.
+  var b = fresh(truth, 1), c = fresh(truth, 2), d = fresh(truth, 3)
+  c.learn(b.knowledge)
+  d.learn(c.knowledge)
+  d.learn(b.knowledge)
+
+  var reports = reports_of(text)
+  reports[2] = none
+  reports[3] = report_of(d)
+  expect Plan(reports).groups == [waiting([0, 1], false, [2]), waiting([3], false, [2])]
+}
+
 fn first_cycle(text: Str) -> List<Service>? { Plan(reports_of(text)).groups[0].cycle }
 
 expect first_cycle("a") is none

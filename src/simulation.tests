@@ -24,7 +24,8 @@ fn expect_safe(truth: Diagram, found: Plan) {
     if group.cycle is some(cycle) {
       expect cycle.size > 0 and Set.of(cycle).size == cycle.size
       for at, service in cycle {
-        expect whole.has(service) and truth.callees[service].has(cycle[(at + 1) % cycle.size])
+        expect group.members.has(service)
+        expect truth.callees[service].has(cycle[(at + 1) % cycle.size])
       }
     } else if group.is_finished {
       expect whole.size == 1 and not truth.callees[whole[0]].has(whole[0])
@@ -170,6 +171,14 @@ test "a run that's cut short blames only the agents that a group depends on" {
   truth = diagram_of([Call { from: 5, to: 2 }, Call { from: 3, to: 0 }, Call { from: 2, to: 0 }])
   faults = Faults { repeats: 30.0, max_delay: 4 }
   expect_safe(truth, run(truth, Scenario { seed: 1, faults, crashes: 100.0, patience: 11 }).plan)
+}
+
+test "a death that splits a group leaves each part with no cycle but its own" {
+  truth = diagram.parse("a -> b\nb -> a, c\nc -> a, d\nd -> b")
+  expect_safe(
+    truth,
+    run(truth, Scenario { ..stormy(0), stops: Map.of_pairs([(Service(2), Int(2))]) }).plan,
+  )
 }
 
 test "nothing is claimed if every message is lost" {
