@@ -21,6 +21,6 @@
 - A crash lasts from 1 to 10 ticks. It loses the agent's retries and the messages that arrive meanwhile, but not what it had learned.
 - Retries and reports go out every 5 ticks. The run ends when every agent has reported a wave, or after `--patience` ticks in which no report said anything new.
 - If patience runs out, an agent that wasn't heard in the second half of that wait is unanswered, and its earlier reports are set aside. So heavy loss or long delays need more patience, or live agents will be called unanswered.
-- A group with no wave is "waiting for" the nearest unanswered agents that it reaches. If its members are in doubt, it also names the nearest that reach it. It may not know of one that lies behind another, and it never names one that it doesn't depend on. If it knows of none, it's waiting for more time.
+- A group with no wave is "waiting for" the nearest unanswered agents that it reaches. If its members are in doubt, it also names the nearest that reach it, unless it had already heard from everything that it reaches. It may not know of one that lies behind another, and it never names one that it doesn't depend on. If it knows of none, it's waiting for more time.
 - An unanswered service is in no group. A plan that has one is incomplete, even if no group depends on it.
 - If an agent is given several stops, the earliest counts.

@@ -130,6 +130,47 @@ test "an agent that dies after the plan is made changes nothing" with scenarios 
   })
 }
 
+// With no faults, b hears from c at tick 1, and sends its wave in that same tick.
+test "an agent works until its earliest stop, and no longer" with scenarios {
+  with_tool(() => {
+    write_file("chain", "a -> b\nb -> c")
+    calm = "chain --loss 0 --repeats 0 --crashes 0 --delay 1"
+    expect run_command("{calm} --stop b 2").exit_code == 0
+
+    stops = each("--stop b 1", "--stop b 1 --stop b 2", "--stop b 2 --stop b 1")
+    result = run_command("{calm} {stops}")
+    expect result.exit_code == 1 and result.stdout == """
+      Wave 1
+        Group 1: c
+      Incomplete: no wave yet
+        Group 2: a
+          members: finished
+          waiting for: b
+      Unanswered: b
+      Incomplete: 1 of 3 services placed in a wave.
+
+      """
+  })
+}
+
+// The plan is the same whatever the faults, so only the traffic shows an option that's ignored.
+test "each option reaches the simulation" with scenarios {
+  truth = diagram.parse(bank.utf8_lossy())
+  outcome = simulation.run(truth, Scenario {
+    seed: 7,
+    faults: Faults { loss: 20.0, repeats: 40.0, max_delay: 6 },
+    crashes: 3.0,
+    stops: Map.of_pairs([(truth.find("fraud") else panic("it's in the bank"), Int(4))]),
+    patience: 90,
+  })
+
+  with_tool(() => {
+    faults = "--loss 20 --repeats 40 --delay 6 --crashes 3"
+    result = run_command("bank --seed 7 {faults} --stop fraud 4 --patience 90")
+    expect result.stderr == "{printout.traffic_line(outcome)}\n"
+  })
+}
+
 test "bad options are refused" with scenarios {
   with_tool(() => {
     expect run_command("bank --silent nobody") == refusal("there's no service named nobody")

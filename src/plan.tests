@@ -72,6 +72,12 @@ test "a group that two silent agents may join waits for both, but not for one be
   expect Plan([none, report, none, none]).groups == [waiting([1], false, [0, 2])]
 }
 
+test "a silent caller isn't a cause once everything that the group reaches has been heard" {
+  var reports = reports_of("a -> b\nb -> c\nc -> b", silent: 0)
+  reports[2] = none
+  expect Plan(reports).groups == [waiting([1], false, [2])]
+}
+
 test "one part of an unfinished group doesn't show another part's cycle" {
   text = "a -> b\nb -> a, c\nc -> d\nd -> b"
   truth = diagram.parse(text)

@@ -191,3 +191,25 @@ test "a seed repeats its run" {
   expect run(truth, stormy(1)) == run(truth, stormy(1))
   expect run(truth, stormy(1)) != run(truth, stormy(2))
 }
+
+test "a crash lasts from 1 to 10 ticks" {
+  var simulation = Simulation {
+    machines: [:running(Node(Agent(0, callers: [], callees: [])))],
+    network: Network(Faults {}, random.new(1)),
+    collector: Collector(1, patience: 1),
+    crash_rng: random.new(1),
+  }
+
+  var downtimes = Set<Int>(), downtime = 0
+  for now in 0..2000 {
+    simulation.now = now
+    simulation.crash_and_restart(Scenario { crashes: 100.0 })
+    if simulation.machines[0] is :running(_) {
+      downtimes.add(replace(edit downtime, 0))
+    } else {
+      downtime += 1
+    }
+  }
+
+  expect downtimes.keys().sorted() == [1, 2, 3, 4, 5, 6, 7, 8, 9, 10]
+}
