@@ -38,17 +38,29 @@ On one core, 10,000 services with four calls each took 7 s and 300 MB, and 25,00
 1. Each agent passes labels forward to its callees and backward to its callers. It tracks which services have been named and which have been heard from, so it knows when there are no more (src/labels.stet).
 2. The labels that come from both directions are its group. The members pool the waves of their calls out of the group, and take the next wave (src/knowledge.stet, src/agent.stet).
 3. An agent saves what it learns, and repeats its news until each neighbor confirms it (src/node.stet).
-4. A collector gathers the agents' reports, and never tells them anything. Each report names one call inside its group, and following those gives the sample cycle (src/collector.stet, src/plan.stet).
+4. A collector gathers the agents' reports, and never tells them anything. Each report names one call inside its group, and following those gives the sample cycle (src/collector.stet, src/answers.stet, src/plan.stet).
 
 ## What's proved and what's tested
-These are proved of the plan from any run that ends, for every diagram, seed and mix of faults. The claim is on `run` in src/simulation.stet, and its terms are in src/plan.stet and src/truth.stet.
+These are proved of the plan from any run that ends, for every diagram, seed and mix of faults. The claims are on `run` in src/simulation.stet, and their terms are in src/plan.stet and src/truth.stet.
+- Every service is listed exactly once, in a group or as unanswered. A plan is called complete exactly when every service has a wave.
 - A finished group has exactly the services that can each reach the other. An unfinished one never joins services that can't.
-- A group's wave is the earliest possible, and is later than the wave of any other group that it calls.
+- A group's wave is the earliest possible, and the waves are listed in order. If a group has a wave, every other group that it calls has an earlier one, and is listed before it.
 - A group that has an unanswered member isn't finished, and one that reaches an unanswered agent has no wave.
-- Each step of a sample cycle is a real call between services that can each reach the other.
+- A group is only ever "waiting for" unanswered agents that it depends on, and it names all those that it calls directly.
+- A finished group of several services shows a cycle of at least two, and a single finished service that calls itself shows that. Each step of any sample cycle is a real call between the group's listed members, and none comes up twice.
+- If two runs both finish a service's group, it has the same members, and if both give it a wave, that's the same too.
 
-A plan that marked everything incomplete would meet those, so the rest is only tested, mostly against a plain model on generated diagrams and faults:
-- The agents do finish, with the same plan whatever the faults, and a silent agent holds up only what depends on it.
-- Every service is listed once, the waves are listed in order, and if a group has a wave, so has everything that it calls.
-- A finished group that has a cycle shows one, and an incomplete group names the agents that it's waiting for.
-- Reading the diagram and the options, and printing the plan.
+These are proved of the agents, throughout every run:
+- Each is started with exactly its own callers and callees.
+- Its labels and receipts go out in its own name, and only to those neighbors, and it gets none from anyone else. Its only other messages are reports to the collector.
+
+The limits in package.stet have the compiler check that only the simulation makes an agent, and that only its node hands it anything to learn. Nothing but review would stop a change that gave the agents' code the whole diagram as a new argument.
+
+The proofs start from a list of calls between numbered services, and stop at the plan, before it's printed. They don't say that a run ends, or that it never panics, and a plan that called every agent unanswered would meet them. So the rest is only tested:
+- The agents do finish, given enough patience, and then the sample cycles and the order within a wave don't depend on the faults either.
+- The agents that are called unanswered are the silent or dead ones, and they hold up only what depends on them.
+- "Waiting for" also names the nearest unanswered agents that a group reaches through other services, and those that may be members of it.
+- The simulation does lose, delay and repeat messages, and crash and stop agents, as the options ask.
+- Reading the diagram and the options, printing the plan, and the exit code.
+
+Plans for generated diagrams of seven services are compared with a plain model (src/model.tests), under storms, deaths and too little patience. All that the command prints is compared with a separate reference (test/reference.stet), for generated diagrams of up to 140 services, and through the built program for seven large ones of up to 10,000.
