@@ -63,6 +63,15 @@ test "bad input is refused" with scenarios {
   })
 }
 
+// The first is what joining two files gives, if each begins with a byte order mark.
+test "an invisible character doesn't make a second service of the same name" with scenarios {
+  with_tool(() => {
+    input = each("\u{feff}a -> b\n\u{feff}b -> a\n", "a -> b\nb -> a\u{200b}\n")
+    expect run_command("", input: input)
+      == refusal("line 2: a name has a character that can't be printed")
+  })
+}
+
 test "a reader that goes away ends the tool with 141" with scenarios {
   with_tool(() => {
     process = start_command("bank")
