@@ -1,11 +1,19 @@
 // The true calls between services, read from text. Only the simulation holds this, and it tells
 // each agent just its own part.
+import unicode
 
 // A service's number, which is its position in the sorted names. Agents use it as their label.
 pub type Service = Size
 
+// A character that nobody can see would make two services of what looks like one.
+pub type Name = Text where it.chars.all(char => is_visible(char))
+
+fn is_visible(char: Char) -> Bool {
+  unicode.is_printable(char) and not unicode.is_default_ignorable(char)
+}
+
 pub type Diagram {
-  pub readonly names: List<Text>,
+  pub readonly names: List<Name>,
   // Both have a list for each service, in ascending order and without repeats.
   pub readonly callees: List<List<Service>>,
   pub readonly callers: List<List<Service>>,
@@ -31,7 +39,7 @@ pub table Problem | message: Str {
 }
 
 // One line of the text.
-data Entry { caller: Text, callees: List<Text> }
+data Entry { caller: Name, callees: List<Name> }
 
 // Reads lines such as "payments -> ledger, fraud". A # begins a comment.
 pub fn parse(text: Str) -> Diagram {
@@ -59,7 +67,7 @@ pub fn parse(text: Str) -> Diagram {
 }
 
 // `names` are sorted, and `calls` are pairs of a caller and a callee.
-pub fn Diagram.of(take names: List<Text>, take calls: List<(Service, Service)>) -> Diagram {
+pub fn Diagram.of(take names: List<Name>, take calls: List<(Service, Service)>) -> Diagram {
   claim result.names == old names
   claim every caller, listed in result.callees {
     every callee: Service { listed.has(callee) == (old calls).has((caller, callee)) }
@@ -83,7 +91,7 @@ pub fn Diagram.of(take names: List<Text>, take calls: List<(Service, Service)>) 
 
 pub fn Diagram.find(self, name: Str) -> Service? { position(@names, name) }
 
-fn position(sorted_names: [Text], name: Str) -> Service? {
+fn position(sorted_names: [Name], name: Str) -> Service? {
   at = sorted_names.partition_point(other => other < name)
   if sorted_names.get(at) is some(found) and found == name { at } else { none }
 }
@@ -98,7 +106,7 @@ fn parse_entry(content: Str) -> Entry {
   Entry { caller, callees: [] }
 }
 
-fn parse_name(part: Str) -> Text {
+fn parse_name(part: Str) -> Name {
   name = part.trim()
   if name.is_empty() { fail Problem.missing_name }
   if name.contains("->") { fail Problem.several_names }

@@ -1,6 +1,6 @@
 // A slow and obvious reading of the spec, which sees every call and shares no logic with the
 // agents.
-import ./diagram { Diagram }
+import ./diagram { Diagram, Name }
 
 // Few enough services that generated calls often form cycles.
 pub const service_count = 7
@@ -8,7 +8,7 @@ pub type Small = Int where 0 <= it < service_count
 pub data Call { from: Small, to: Small }
 
 pub fn diagram_of(calls: [Call]) -> Diagram {
-  names = List.filled_by(service_count, service => "s{service}")
+  names: List<Name> = List.filled_by(service_count, service => "s{service}")
   Diagram.of(names, calls.map(call => (Size(call.from), Size(call.to))))
 }
 
