@@ -35,7 +35,7 @@ pub data BadLine { number: Int, problem: Problem }
 pub table Problem | message: Str {
   missing_name    | "a service's name is missing"
   several_names   | "expected NAME or NAME -> CALLEE, CALLEE, with no spaces in a name"
-  unprintable     | "a name has a character that can't be printed"
+  unprintable     | "a name has a character that's invisible or can't be printed"
 }
 
 // One line of the text.
@@ -109,11 +109,9 @@ fn parse_entry(content: Str) -> Entry {
 fn parse_name(part: Str) -> Name {
   name = part.trim()
   if name.is_empty() { fail Problem.missing_name }
-  if name.contains("->") { fail Problem.several_names }
-  for char in name.chars {
-    if char.is_space() or char == ',' { fail Problem.several_names }
-    if char.is_unsafe_to_print() { fail Problem.unprintable }
+  if name.contains("->") or name.has(',') or name.chars.any(char => char.is_space()) {
+    fail Problem.several_names
   }
 
-  name
+  Name.of(name) else fail Problem.unprintable
 }

@@ -23,6 +23,22 @@ expect parse("a, b -> c") fails BadLine { number: 1, problem: :several_names }
 expect parse("a->b->c") fails BadLine { number: 1, problem: :several_names }
 expect parse("a -> \u{1b}[2J") fails BadLine { number: 1, problem: :unprintable }
 
+// A soft hyphen, a variation selector and a filler, which Unicode counts as a letter.
+test "a name can't have a character that doesn't show" {
+  hidden = each("\u{ad}", "\u{fe0f}", "\u{3164}")
+  expect parse("a -> b{hidden}c") fails BadLine { number: 1, problem: :unprintable }
+}
+
+test "no name is blank, or unsafe to send to a terminal" {
+  for code in u32(0)..=0x10ffff {
+    if Char.of(code) is some(char) and (char.is_unsafe_to_print() or "{char}".is_blank()) {
+      expect parse_name("a{char}b") fails _
+    }
+  }
+}
+
+expect parse("pay.v2 -> 支払い, भुगतान").names == ["pay.v2", "भुगतान", "支払い"]
+
 test "any text is read or refused, and never panics" (text: Text) {
   _ = parse(text) catch _ { return }
 }

@@ -68,7 +68,7 @@ test "an invisible character doesn't make a second service of the same name" wit
   with_tool(() => {
     input = each("\u{feff}a -> b\n\u{feff}b -> a\n", "a -> b\nb -> a\u{200b}\n")
     expect run_command("", input: input)
-      == refusal("line 2: a name has a character that can't be printed")
+      == refusal("line 2: a name has a character that's invisible or can't be printed")
   })
 }
 
