@@ -72,6 +72,14 @@ test "an invisible character doesn't make a second service of the same name" wit
   })
 }
 
+// U+0085 is what a mainframe's line ending becomes in UTF-8.
+test "a comment doesn't swallow the lines of a file that has other line endings" with scenarios {
+  with_tool(() => {
+    input = bank.utf8_lossy().replace("\n", each("\r", "\u{85}"))
+    expect run_command("", input: input) == refusal("line 1: lines have to end with LF or CR LF")
+  })
+}
+
 test "a reader that goes away ends the tool with 141" with scenarios {
   with_tool(() => {
     process = start_command("bank")
