@@ -1,3 +1,5 @@
+import ./model { Call, diagram_of }
+
 test "services are numbered by name, and each call is known at both ends" {
   expect parse("web -> pay, accounts\npay -> accounts\nalone\n") == Diagram {
     names: ["accounts", "alone", "pay", "web"],
@@ -38,6 +40,39 @@ test "no name is blank, or unsafe to send to a terminal" {
 }
 
 expect parse("pay.v2 -> 支払い, भुगतान").names == ["pay.v2", "भुगतान", "支払い"]
+
+// All that Unicode counts as the end of a line.
+table Ending          | text: Str {
+  lf                  | "\n"
+  cr_lf               | "\r\n"
+  cr                  | "\r"
+  vertical_tab        | "\u{b}"
+  form_feed           | "\u{c}"
+  next_line           | "\u{85}"
+  line_separator      | "\u{2028}"
+  paragraph_separator | "\u{2029}"
+}
+
+data Line { call: Call?, has_comment: Bool, ending: Ending }
+
+test "the calls that are read are just those written, or else the text is refused" (
+  lines: List<Line>,
+) {
+  expected = diagram_of(lines.filter_map(line => line.call))
+  var text = expected.names.map(name => "{name}\n").join("")
+  for line in lines {
+    if line.call is some(call) { text.add("s{call.from} -> s{call.to}") }
+    if line.has_comment { text.add(" # s0 -> s1") }
+    text.add(line.ending.text)
+  }
+
+  found = parse(text) catch _ {
+    expect lines.any(line => line.ending is not :lf | :cr_lf)
+    return
+  }
+
+  expect found == expected
+}
 
 test "any text is read or refused, and never panics" (text: Text) {
   _ = parse(text) catch _ { return }
