@@ -14,6 +14,7 @@
 
 ## Other rules
 - A name is any run of visible characters without spaces, commas, `#` or `->`, and case matters. One with an invisible character, such as a zero-width space or joiner, is refused. `#` begins a comment.
+- Lines end with LF or CR LF. Any other line break inside a line, such as a lone CR, is refused, even in a comment.
 - A service that's only named as a callee has an agent too. A service may have several lines, and a repeated call counts once.
 - Waves start at 1. Groups in a wave, and the members of a group, are in the byte order of their names.
 - A sample cycle is found by starting at the group's first member, and following each service's first call inside the group, by name, until one comes up again. A call to itself is the last resort. So the cycle needn't be the shortest, or pass through every member. None is shown that goes through an unanswered agent, or a service that isn't listed in the group.

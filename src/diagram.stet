@@ -36,6 +36,7 @@ pub table Problem | message: Str {
   missing_name    | "a service's name is missing"
   several_names   | "expected NAME or NAME -> CALLEE, CALLEE, with no spaces in a name"
   unprintable     | "a name has a character that's invisible or can't be printed"
+  line_ending     | "lines have to end with LF or CR LF"
 }
 
 // One line of the text.
@@ -45,6 +46,7 @@ data Entry { caller: Name, callees: List<Name> }
 pub fn parse(text: Str) -> Diagram {
   var entries = List<Entry>()
   for index, line in text.lines() {
+    if hides_another_line(line) { fail BadLine { number: index + 1, problem: :line_ending } }
     (content, _) = line.cut('#')
     if content.is_blank() { continue }
     entry = parse_entry(content) catch problem { fail BadLine { number: index + 1, problem } }
@@ -94,6 +96,12 @@ pub fn Diagram.find(self, name: Str) -> Service? { position(@names, name) }
 fn position(sorted_names: [Name], name: Str) -> Service? {
   at = sorted_names.partition_point(other => other < name)
   if sorted_names.get(at) is some(found) and found == name { at } else { none }
+}
+
+// An editor may start a new line at any of these, where a comment would run on over its calls.
+fn hides_another_line(line: Str) -> Bool {
+  unicode.trim(line).chars
+    .any(char => char is '\r' | '\u{b}' | '\u{c}' | '\u{85}' | '\u{2028}' | '\u{2029}')
 }
 
 fn parse_entry(content: Str) -> Entry {

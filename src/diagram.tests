@@ -12,6 +12,7 @@ test "order, repeats, spacing and comments don't matter" {
   expect parse("# the bank\r\n\r\nb->\r\n a\t-> c ,b,c # twice\na -> b") == parse("a -> b, c")
 }
 
+expect parse("a -> b # a stray CR\r\r\n\u{c}\n") == parse("a -> b")
 expect parse("").names.is_empty()
 expect parse("a -> a").callers == [[0]]
 expect parse("b -> d").find("d") == 1
@@ -23,6 +24,7 @@ expect parse("a -> b,") fails BadLine { number: 1, problem: :missing_name }
 expect parse("a -> b c") fails BadLine { number: 1, problem: :several_names }
 expect parse("a, b -> c") fails BadLine { number: 1, problem: :several_names }
 expect parse("a->b->c") fails BadLine { number: 1, problem: :several_names }
+expect parse("a\nb # c\rb -> a") fails BadLine { number: 2, problem: :line_ending }
 expect parse("a -> \u{1b}[2J") fails BadLine { number: 1, problem: :unprintable }
 
 // A soft hyphen, a variation selector and a filler, which Unicode counts as a letter.
