@@ -72,6 +72,22 @@ test "an invisible character doesn't make a second service of the same name" wit
   })
 }
 
+test "an accent names the same service whether it's one character or two" with scenarios {
+  with_tool(() => {
+    write_file("accents", "cr\u{e9}dit -> b\nb -> cre\u{301}dit\n")
+    expect run_command("accents").stdout == """
+      Wave 1
+        Group 1: b, crédit
+          cycle: b -> crédit -> b
+      Complete: 2 services in 1 group and 1 wave.
+
+      """
+
+    name = each("cr\u{e9}dit", "cre\u{301}dit")
+    expect run_command("accents --silent {name}").stdout.contains("Unanswered: crédit\n")
+  })
+}
+
 // U+0085 is what a mainframe's line ending becomes in UTF-8.
 test "a comment doesn't swallow the lines of a file that has other line endings" with scenarios {
   with_tool(() => {
