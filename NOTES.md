@@ -14,6 +14,7 @@
 
 ## Other rules
 - A name is any run of visible characters without spaces, commas, `#` or `->`, and case matters. One with an invisible character, such as a zero-width space or joiner, is refused. `#` begins a comment.
+- An accented letter is the same whether it's written as one character or two. Names are printed and sorted in Unicode's composed form, NFC.
 - Lines end with LF or CR LF. Any other line break inside a line, such as a lone CR, is refused, even in a comment.
 - A service that's only named as a callee has an agent too. A service may have several lines, and a repeated call counts once.
 - Waves start at 1. Groups in a wave, and the members of a group, are in the byte order of their names.

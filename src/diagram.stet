@@ -42,10 +42,11 @@ pub table Problem | message: Str {
 // One line of the text.
 data Entry { caller: Name, callees: List<Name> }
 
-// Reads lines such as "payments -> ledger, fraud". A # begins a comment.
+// Reads lines such as "payments -> ledger, fraud". A # begins a comment. Names are kept in
+// NFC, so that an accent is the same whether it was written as one character or two.
 pub fn parse(text: Str) -> Diagram {
   var entries = List<Entry>()
-  for index, line in text.lines() {
+  for index, line in unicode.nfc(text).lines() {
     if hides_another_line(line) { fail BadLine { number: index + 1, problem: :line_ending } }
     (content, _) = line.cut('#')
     if content.is_blank() { continue }
@@ -91,7 +92,7 @@ pub fn Diagram.of(take names: List<Name>, take calls: List<(Service, Service)>) 
   Diagram { names, callees, callers }
 }
 
-pub fn Diagram.find(self, name: Str) -> Service? { position(@names, name) }
+pub fn Diagram.find(self, name: Str) -> Service? { position(@names, unicode.nfc(name)) }
 
 fn position(sorted_names: [Name], name: Str) -> Service? {
   at = sorted_names.partition_point(other => other < name)
