@@ -3,6 +3,9 @@
 ## Open questions about the spec
 - **What "depends on" an unanswered agent?** We take the narrow reading. A group's wave depends on every service that it reaches. Its membership is in doubt only if a member is unanswered, or if it both reaches an unanswered agent and is reached by one, since those two may call each other unseen. So a group can be finished and still have no wave.
 - **Can a group have one service?** We say yes, since every service has to move in some wave. It has a cycle only if it calls itself.
+- **Should a wave that an agent has reported outlive it?** We say only if the whole plan completes. In examples/bank.txt, `--stop customers 50` places all 12 services. Add `--silent web`, which nothing calls, and only 2 are placed, since customers dies during the wait for web. Keeping its report would be as safe, and would place 11.
+- **How sure should we be before calling an agent unanswered?** We go by `--patience` alone, and print no hint that the agent may be alive. At the default, that blames live agents in about one run in ten of the bank at `--loss 90`, and some 20 of 10,000 at `--loss 70` when one is silent. The wait could grow with the loss and the number of services instead.
+- **Should a likely typo in the diagram be refused?** We read it as written, and the plan is called complete. So `c#-api -> b` is a service `c` and a comment, `a-->b` has a caller `a-`, `b;` isn't `b`, and a Cyrillic `а` isn't a Latin `a`. Each of those can hide a cycle. We could ask for a space before `#`, allow fewer characters in a name, or ask that every callee have a line of its own.
 
 ## Rules that must always hold
 1. Two services share a finished group exactly when each can reach the other through calls.
@@ -22,7 +25,7 @@
 - An unfinished group may be listed as several smaller ones, each marked incomplete.
 - A crash lasts from 1 to 10 ticks. It loses the agent's retries and the messages that arrive meanwhile, but not what it had learned.
 - Retries and reports go out every 5 ticks. The run ends when every agent has reported a wave, or after `--patience` ticks in which no report said anything new.
-- If patience runs out, an agent that wasn't heard in the second half of that wait is unanswered, and its earlier reports are set aside. So heavy loss or long delays need more patience, or live agents will be called unanswered.
+- If patience runs out, an agent that wasn't heard in the second half of that wait is unanswered, and its earlier reports are set aside. So heavy loss or long delays need more patience, or live agents will be called unanswered. With less than 10, that can happen with no faults at all.
 - A group with no wave is "waiting for" the nearest unanswered agents that it reaches. If its members are in doubt, it also names the nearest that reach it, unless it had already heard from everything that it reaches. It may not know of one that lies behind another, and it never names one that it doesn't depend on. If it knows of none, it's waiting for more time.
 - An unanswered service is in no group. A plan that has one is incomplete, even if no group depends on it.
 - If an agent is given several stops, the earliest counts.

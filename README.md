@@ -58,9 +58,9 @@ The limits in package.stet have the compiler check that only the simulation make
 
 The proofs start from a list of calls between numbered services, and stop at the plan, before it's printed. They don't say that a run ends, or that it never panics, and a plan that called every agent unanswered would meet them. So the rest is only tested:
 - The agents do finish, given enough patience, and then the sample cycles and the order within a wave don't depend on the faults either.
-- The agents that are called unanswered are the silent or dead ones, and they hold up only what depends on them.
+- Given enough patience, the agents that are called unanswered are the silent or dead ones, and they hold up only what depends on them. With too little, live ones are called unanswered too.
 - "Waiting for" also names the nearest unanswered agents that a group reaches through other services, and those that may be members of it.
 - The simulation does lose, delay and repeat messages, and crash and stop agents, as the options ask.
-- Reading the diagram and the options, printing the plan, and the exit code.
+- Reading the diagram and the options, printing the plan, and the exit code. That each name has only visible characters is checked on every run.
 
 Plans for generated diagrams of seven services are compared with a plain model (src/model.tests), under storms, deaths and too little patience. All that the command prints is compared with a separate reference (test/reference.stet), for generated diagrams of up to 140 services, and through the built program for seven large ones of up to 10,000.
