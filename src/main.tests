@@ -63,6 +63,47 @@ test "bad input is refused" with scenarios {
   })
 }
 
+test "a diagram that's pasted from another tool is refused" with scenarios {
+  with_tool(() => {
+    (input, message) = each(
+      ("# from a flowchart\na-->b\nb-->a\n", "line 2: a name can't end with \"-\" (U+002D)"),
+      ("a -> b;\nb -> a;\n", "line 1: a name can't have \";\" (U+003B)"),
+      ("a -> b\nb -> a;\n", "line 2: a name can't have \";\" (U+003B)"),
+      ("web -> a\n\na=>b\n", "line 3: a name can't have \"=\" (U+003D)"),
+      (
+        "c#-api -> b\nb -> c#-api\n",
+        "line 1: only a comment, after a space or a tab, can have \"#\" (U+0023)",
+      ),
+    )
+
+    expect run_command("", input: input) == refusal(message)
+  })
+}
+
+test "a name may have some signs, and a comment may have any" with scenarios {
+  with_tool(() => {
+    input = """
+      #old; "a-->b"
+      pay.v2/eu->$LEDGER01, c++ # was c#-api;
+      $LEDGER01 -> pay.v2/eu, db:5432\t#tab
+      crédit_eu-1@host -> c++
+
+      """
+    result = run_command("", input: input)
+    expect result.exit_code == 0 and result.stdout == """
+      Wave 1
+        Group 1: c++
+        Group 2: db:5432
+      Wave 2
+        Group 3: $LEDGER01, pay.v2/eu
+          cycle: $LEDGER01 -> pay.v2/eu -> $LEDGER01
+        Group 4: crédit_eu-1@host
+      Complete: 5 services in 4 groups and 2 waves.
+
+      """
+  })
+}
+
 // The first is what joining two files gives, if each begins with a byte order mark.
 test "an invisible character doesn't make a second service of the same name" with scenarios {
   with_tool(() => {
