@@ -43,6 +43,63 @@ test "no name is blank, or unsafe to send to a terminal" {
 
 expect parse("pay.v2 -> 支払い, भुगतान").names == ["pay.v2", "भुगतान", "支払い"]
 
+test "a name may have just the letters, digits and accents of any script, and a few signs" {
+  for code in u32(0)..=0x10ffff {
+    char = Char.of(code) else continue
+    is_sign = "_-./:@$+".chars.any(sign => sign == char)
+    kind = unicode.category(char).label
+    is_written = kind.starts_with("L") or kind is "Nd" | "Mn" | "Mc"
+    if is_sign or (is_written and not unicode.is_default_ignorable(char)) {
+      expect parse_name("a{char}b") == "a{char}b"
+    } else {
+      expect parse_name("a{char}b") fails _
+    }
+  }
+}
+
+// What someone might type or paste as part of a name, and where in it that's allowed.
+table Piece  | text: Str  | may_begin: Bool | may_end: Bool | is_allowed: Bool {
+  letter     | "a"        | true            | true          | true
+  digit      | "7"        | true            | true          | true
+  with_vowel | "भु"        | true            | true          | true
+  signs      | "_/@$+"    | true            | true          | true
+  hyphen     | "-"        | false           | false         | true
+  dot        | "."        | true            | false         | true
+  colon      | ":"        | true            | false         | true
+  sharp      | "c#"       | false           | false         | false
+  semicolon  | ";"        | false           | false         | false
+  arrow_head | ">"        | false           | false         | false
+  label      | "[x]"      | false           | false         | false
+  bare_mark  | "+\u{301}" | false           | false         | false
+}
+
+data Typed { first: Piece, rest: [Piece?; 2] }
+
+fn Typed.pieces(self) -> List<Piece> { [@first] + @rest.filter_map(piece => piece) }
+fn Typed.text(self) -> Text { @pieces().map(piece => piece.text).join("") }
+
+fn Typed.is_name(self) -> Bool {
+  pieces = @pieces()
+  @first.may_begin and pieces[pieces.size - 1].may_end and pieces.all(piece => piece.is_allowed)
+}
+
+test "a line is read as just the calls that it shows, or else is refused" (typed: Typed) {
+  gap = each("", " ", "\t")
+  comment = each("", " # x --> y;", "\t#c#")
+  at = each(0..3)
+  var names: List<Text> = ["p", "q", "r"]
+  names[at] = typed.text()
+  text = "# first\n{gap}{names[0]}{gap}->{gap}{names[1]},{gap}{names[2]}{comment}\n"
+  if typed.is_name() {
+    found = parse(text)
+    caller = found.find(names[0]) else panic("the caller is missing")
+    expect found.names == names.sorted() and found.callees.sum(callees => callees.size) == 2
+    expect found.callees[caller].map(callee => found.names[callee]) == names[1..].sorted()
+  } else {
+    expect parse(text) fails BadLine { number: 2, .. }
+  }
+}
+
 // All that Unicode counts as the end of a line.
 table Ending          | text: Str {
   lf                  | "\n"
