@@ -3,7 +3,6 @@
 ## Open questions about the spec
 - **Should a wave that an agent has reported outlive it?** We say only if the whole plan completes. In examples/bank.txt, `--stop customers 50` places all 12 services. Add `--silent web`, which nothing calls, and only 2 are placed, since customers dies during the wait for web. Keeping its report would be as safe, and would place 11.
 - **How sure should we be before calling an agent unanswered?** We go by `--patience` alone, and print no hint that the agent may be alive. At the default, that blames live agents in about one run in ten of the bank at `--loss 90`, and some 20 of 10,000 at `--loss 70` when one is silent. The wait could grow with the loss and the number of services instead.
-- **Should a likely typo in the diagram be refused?** We read it as written, and the plan is called complete. So `c#-api -> b` is a service `c` and a comment, `a-->b` has a caller `a-`, `b;` isn't `b`, and a Cyrillic `а` isn't a Latin `a`. Each of those can hide a cycle. We could ask for a space before `#`, allow fewer characters in a name, or ask that every callee have a line of its own.
 
 ## Rules that must always hold
 1. Two services share a finished group exactly when each can reach the other through calls.
@@ -12,12 +11,14 @@
 4. Every step of a sample cycle is a real call inside its group, and a finished group that has a cycle shows one.
 5. Lost, late or repeated messages and crashes can delay the plan, but never change it.
 6. An agent is told only its own callers and callees, and learns the rest from their messages. Review is enough to stop a change that hands agents the whole diagram, so long as README.md says so.
+7. A line is either read as just the calls that it shows, or refused.
 
 ## Other rules
 - Estates of up to 10,000 services are in scope, and the time and memory that README.md gives are good enough. A larger one isn't refused.
 - "Depends on" has its narrow reading. A group's wave depends on every service that it reaches. Its membership is in doubt only if a member is unanswered, or if it both reaches an unanswered agent and is reached by one, since those two may call each other unseen. So a group can be finished and still have no wave.
 - A single service is a group. It has a cycle only if it calls itself.
-- A name is any run of visible characters without spaces, commas, `#` or `->`, and case matters. One with an invisible character, such as a zero-width space or joiner, is refused. `#` begins a comment.
+- Case matters in a name. Its letters and digits are Unicode's categories L and Nd, so `²` is refused. Its accents are Mn and Mc, and have to follow a letter, a digit or another accent. An invisible character is refused whatever its category.
+- A refusal gives the first bad line's number and one character at fault, with its code. An invisible one is given by its code alone, and a missing name has none.
 - An accented letter is the same whether it's written as one character or two. Names are printed and sorted in Unicode's composed form, NFC.
 - Lines end with LF or CR LF. Any other line break inside a line, such as a lone CR, is refused, even in a comment.
 - A service that's only named as a callee has an agent too. A service may have several lines, and a repeated call counts once.

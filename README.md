@@ -24,6 +24,10 @@ Build it with `stet build`, which writes tmp/main. The input is a file, or stand
       Group 9: web
     Complete: 12 services in 9 groups and 4 waves.
 
+A name is made of letters and digits of any script, with their accents, and the signs `_ - . / : @ $ +`. It can't begin with `-`, or end with `-`, `.` or `:`. A `#` begins a comment at the start of a line, or after a space or a tab. Anything else, such as `a-->b`, `b;` or `c#-api`, is refused, with the line's number and the character at fault.
+
+A misspelled name, or one with a look-alike letter from another script, can't be told from a real service. It's read as written, as a service of its own, and so can hide a cycle.
+
 Some faults are on by default, and `--help` lists the options. A count of messages, losses and crashes goes to standard error.
 
     tmp/main examples/bank.txt --loss 90 --crashes 20 --patience 2000   # the same plan, later
@@ -61,6 +65,6 @@ The proofs start from a list of calls between numbered services, and stop at the
 - Given enough patience, the agents that are called unanswered are the silent or dead ones, and they hold up only what depends on them. With too little, live ones are called unanswered too.
 - "Waiting for" also names the nearest unanswered agents that a group reaches through other services, and those that may be members of it.
 - The simulation does lose, delay and repeat messages, and crash and stop agents, as the options ask.
-- Reading the diagram and the options, printing the plan, and the exit code. That each name has only visible characters is checked on every run.
+- Reading the diagram and the options, printing the plan, and the exit code. That each name keeps to the rules above is checked on every run.
 
 Plans for generated diagrams of seven services are compared with a plain model (src/model.tests), under storms, deaths and too little patience. All that the command prints is compared with a separate reference (test/reference.stet), for generated diagrams of up to 140 services, and through the built program for seven large ones of up to 10,000.

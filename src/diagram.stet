@@ -5,12 +5,8 @@ import unicode
 // A service's number, which is its position in the sorted names. Agents use it as their label.
 pub type Service = Size
 
-// A character that nobody can see would make two services of what looks like one.
-pub type Name = Text where it.chars.all(char => is_visible(char))
-
-fn is_visible(char: Char) -> Bool {
-  unicode.is_printable(char) and not unicode.is_default_ignorable(char)
-}
+// A stray sign, or a character that nobody can see, would make two services of what's meant as one.
+pub type Name = Text where fault_in_name(it) is none
 
 pub type Diagram {
   pub readonly names: List<Name>,
@@ -30,28 +26,40 @@ pub spec fn are_mirrored(lists: [List<Service>], others: [List<Service>]) -> Boo
   }
 }
 
-pub data BadLine { number: Int, problem: Problem }
+pub data BadLine { number: Int, fault: Fault }
+
+// Every problem but a missing name has a character at fault, which its message leads up to.
+pub data Fault { problem: Problem, char: Char? }
 
 pub table Problem | message: Str {
   missing_name    | "a service's name is missing"
-  several_names   | "expected NAME or NAME -> CALLEE, CALLEE, with no spaces in a name"
-  unprintable     | "a name has a character that's invisible or can't be printed"
-  line_ending     | "lines have to end with LF or CR LF"
+  several_names   | "expected NAME or NAME -> CALLEE, CALLEE, with no spaces in a name, but found"
+  unprintable     | "a name has a character that's invisible or can't be printed:"
+  bad_character   | "a name can't have"
+  bare_accent     | "a letter or a digit has to come before the accent"
+  bad_start       | "a name can't begin with"
+  bad_end         | "a name can't end with"
+  stray_hash      | "only a comment, after a space or a tab, can have"
+  line_ending     | "lines have to end with LF or CR LF, not"
+}
+
+pub fn Fault.message(self) -> Text {
+  char = @char else return @problem.message
+  code = "U+{Int(char).hex(4).upper_ascii()}"
+  shown = if is_visible(char) { "\"{char}\" ({code})" } else { code }
+  "{@problem.message} {shown}"
 }
 
 // One line of the text.
 data Entry { caller: Name, callees: List<Name> }
 
-// Reads lines such as "payments -> ledger, fraud". A # begins a comment. Names are kept in
-// NFC, so that an accent is the same whether it was written as one character or two.
+// Reads lines such as "payments -> ledger, fraud # a comment". Names are kept in NFC, so that an
+// accent is the same whether it was written as one character or two.
 pub fn parse(text: Str) -> Diagram {
   var entries = List<Entry>()
   for index, line in unicode.nfc(text).lines() {
-    if hides_another_line(line) { fail BadLine { number: index + 1, problem: :line_ending } }
-    (content, _) = line.cut('#')
-    if content.is_blank() { continue }
-    entry = parse_entry(content) catch problem { fail BadLine { number: index + 1, problem } }
-    entries.push(entry)
+    found = parse_line(line) catch fault { fail BadLine { number: index + 1, fault } }
+    if found is some(entry) { entries.push(entry) }
   }
 
   var names = entries.flat_map(entry => entry.callees + [entry.caller])
@@ -99,10 +107,21 @@ fn position(sorted_names: [Name], name: Str) -> Service? {
   if sorted_names.get(at) is some(found) and found == name { at } else { none }
 }
 
+// Returns none if the line is blank, or just a comment.
+fn parse_line(line: Str) -> Entry? {
+  if inner_line_break(line) is some(char) { fail Fault { problem: :line_ending, char } }
+  (content, comment) = line.cut('#')
+  if comment is not none and content.bytes.last() is some(before) and before is not ' ' | '\t' {
+    fail Fault { problem: :stray_hash, char: '#' }
+  }
+
+  if content.is_blank() { none } else { parse_entry(content) }
+}
+
 // An editor may start a new line at any of these, where a comment would run on over its calls.
-fn hides_another_line(line: Str) -> Bool {
+fn inner_line_break(line: Str) -> Char? {
   unicode.trim(line).chars
-    .any(char => char is '\r' | '\u{b}' | '\u{c}' | '\u{85}' | '\u{2028}' | '\u{2029}')
+    .first_where(char => char is '\r' | '\u{b}' | '\u{c}' | '\u{85}' | '\u{2028}' | '\u{2029}')
 }
 
 fn parse_entry(content: Str) -> Entry {
@@ -117,10 +136,38 @@ fn parse_entry(content: Str) -> Entry {
 
 fn parse_name(part: Str) -> Name {
   name = part.trim()
-  if name.is_empty() { fail Problem.missing_name }
-  if name.contains("->") or name.has(',') or name.chars.any(char => char.is_space()) {
-    fail Problem.several_names
+  if fault_in_name(name) is some(fault) { fail fault }
+  name
+}
+
+fn fault_in_name(name: Str) -> Fault? {
+  chars = name.char_list()
+  last = chars.last() else return Fault { problem: :missing_name, char: none }
+  if name.has(',') { return Fault { problem: :several_names, char: ',' } }
+  if name.contains("->") { return Fault { problem: :several_names, char: '>' } }
+
+  var takes_accent = false
+  for char in chars {
+    if char is '_' | '-' | '.' | '/' | ':' | '@' | '$' | '+' or char.is_space() {
+      takes_accent = false
+    } else if not is_visible(char) {
+      return Fault { problem: :unprintable, char }
+    } else if unicode.is_letter(char) or unicode.is_digit(char) {
+      takes_accent = true
+    } else if unicode.category(char) is not :nonspacing_mark | :spacing_mark {
+      return Fault { problem: :bad_character, char }
+    } else if not takes_accent {
+      return Fault { problem: :bare_accent, char }
+    }
   }
 
-  Name.of(name) else fail Problem.unprintable
+  if chars[0] == '-' { return Fault { problem: :bad_start, char: '-' } }
+  if last is '-' | '.' | ':' { return Fault { problem: :bad_end, char: last } }
+
+  // A space is blamed last, since in "a --> b" or "a => b" it's the arrow that's wrong.
+  Fault { problem: :several_names, char: try chars.first_where(char => char.is_space()) }
+}
+
+fn is_visible(char: Char) -> Bool {
+  unicode.is_printable(char) and not unicode.is_default_ignorable(char)
 }

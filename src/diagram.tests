@@ -19,18 +19,38 @@ expect parse("b -> d").find("d") == 1
 expect parse("b -> d").find("c") is none
 expect parse("b -> d").find("e") is none
 
-expect parse("a\n\n-> b") fails BadLine { number: 3, problem: :missing_name }
-expect parse("a -> b,") fails BadLine { number: 1, problem: :missing_name }
-expect parse("a -> b c") fails BadLine { number: 1, problem: :several_names }
-expect parse("a, b -> c") fails BadLine { number: 1, problem: :several_names }
-expect parse("a->b->c") fails BadLine { number: 1, problem: :several_names }
-expect parse("a\nb # c\rb -> a") fails BadLine { number: 2, problem: :line_ending }
-expect parse("a -> \u{1b}[2J") fails BadLine { number: 1, problem: :unprintable }
+fn is_refused(text: Str, number: Int, problem: Problem, char: Char?) -> Bool {
+  _ = parse(text) catch e {
+    return e == BadLine { number, fault: Fault { problem, char } }
+  }
+
+  false
+}
+
+expect is_refused("a\n\n-> b", 3, :missing_name, none)
+expect is_refused("a -> b,", 1, :missing_name, none)
+expect is_refused("a -> b c", 1, :several_names, ' ')
+expect is_refused("a, b -> c", 1, :several_names, ',')
+expect is_refused("a->b->c", 1, :several_names, '>')
+expect is_refused("a\nb # c\rb -> a", 2, :line_ending, '\r')
+expect is_refused("a -> \u{1b}[2J", 1, :unprintable, '\u{1b}')
+expect is_refused("a => b", 1, :bad_character, '=')
+expect is_refused("a <-> b", 1, :bad_character, '<')
+expect is_refused("a -> \u{301}b", 1, :bare_accent, '\u{301}')
+expect is_refused("- a -> b", 1, :bad_start, '-')
+expect is_refused("a --> b", 1, :bad_end, '-')
+expect is_refused("a -> b.", 1, :bad_end, '.')
+expect is_refused("a:", 1, :bad_end, ':')
+
+test "a # that doesn't follow a space or a tab is refused" {
+  text = each("c#", "a ->#b", "a -> b,#c", "a -> b#c # d", "a -> b\u{a0}# c")
+  expect is_refused(text, 1, :stray_hash, '#')
+}
 
 // A soft hyphen, a variation selector and a filler, which Unicode counts as a letter.
 test "a name can't have a character that doesn't show" {
-  hidden = each("\u{ad}", "\u{fe0f}", "\u{3164}")
-  expect parse("a -> b{hidden}c") fails BadLine { number: 1, problem: :unprintable }
+  hidden = each('\u{ad}', '\u{fe0f}', '\u{3164}')
+  expect is_refused("a -> b{hidden}c", 1, :unprintable, hidden)
 }
 
 test "no name is blank, or unsafe to send to a terminal" {

@@ -107,9 +107,11 @@ test "a name may have some signs, and a comment may have any" with scenarios {
 // The first is what joining two files gives, if each begins with a byte order mark.
 test "an invisible character doesn't make a second service of the same name" with scenarios {
   with_tool(() => {
-    input = each("\u{feff}a -> b\n\u{feff}b -> a\n", "a -> b\nb -> a\u{200b}\n")
+    (input, code) =
+      each(("\u{feff}a -> b\n\u{feff}b -> a\n", "U+FEFF"), ("a -> b\nb -> a\u{200b}\n", "U+200B"))
+
     expect run_command("", input: input)
-      == refusal("line 2: a name has a character that's invisible or can't be printed")
+      == refusal("line 2: a name has a character that's invisible or can't be printed: {code}")
   })
 }
 
@@ -132,8 +134,9 @@ test "an accent names the same service whether it's one character or two" with s
 // U+0085 is what a mainframe's line ending becomes in UTF-8.
 test "a comment doesn't swallow the lines of a file that has other line endings" with scenarios {
   with_tool(() => {
-    input = bank.utf8_lossy().replace("\n", each("\r", "\u{85}"))
-    expect run_command("", input: input) == refusal("line 1: lines have to end with LF or CR LF")
+    (ending, code) = each(("\r", "U+000D"), ("\u{85}", "U+0085"))
+    expect run_command("", input: bank.utf8_lossy().replace("\n", ending))
+      == refusal("line 1: lines have to end with LF or CR LF, not {code}")
   })
 }
 
@@ -264,7 +267,7 @@ fn expect_reference_output(tried: Bank, seed: u16) {
 }
 
 // They're out of order, and their byte order isn't that of a dictionary or of their numbers.
-const awkward_names: List<Text> = ["s2", "é", "s10", "S2", "s", "a-b>", "Wave"]
+const awkward_names: List<Text> = ["s2", "é", "s10", "S2", "s", "a-b+", "Wave"]
 
 test "all that's printed for a small diagram matches the reference" (
   calls: List<Call>,
