@@ -207,6 +207,54 @@ test "an agent that dies after the plan is made changes nothing" with scenarios 
   })
 }
 
+const plan_without_web = """
+  Wave 1
+    Group 1: archive
+      cycle: archive -> archive
+    Group 2: audit
+    Group 3: customers
+  Wave 2
+    Group 4: accounts, ledger
+      cycle: accounts -> ledger -> accounts
+    Group 5: login
+  Wave 3
+    Group 6: cards, fraud, payments
+      cycle: cards -> payments -> fraud -> cards
+    Group 7: statements
+  Wave 4
+    Group 8: mobile
+  Unanswered: web
+  Incomplete: 11 of 12 services placed in a wave.
+
+  """
+
+test "a wave that was reported is kept when its agent dies during the wait" with scenarios {
+  with_tool(() => {
+    (options, expected) = each(
+      ("--silent web", plan_without_web),
+      ("--silent web --stop customers 50", plan_without_web),
+      ("--silent fraud --stop customers 50 --loss 0 --crashes 0", plan_without_fraud),
+    )
+
+    result = run_command("bank {options}")
+    expect result.exit_code == 1 and result.stdout == expected
+  })
+}
+
+test "an agent that dies with no wave is unanswered, and needs nothing more" with scenarios {
+  with_tool(() => {
+    options = "--silent b --stop a 50 --stop c 50 --loss 0 --crashes 0"
+    result = run_command(options, input: "a -> b, c\n")
+    expect result.exit_code == 1 and result.stdout == """
+      Wave 1
+        Group 1: c
+      Unanswered: a, b
+      Incomplete: 1 of 3 services placed in a wave.
+
+      """
+  })
+}
+
 // With no faults, b hears from c at tick 1, and sends its wave in that same tick.
 test "an agent works until its earliest stop, and no longer" with scenarios {
   with_tool(() => {
