@@ -1,4 +1,5 @@
 import graph
+import ./gossip { fresh, settled }
 import ./model { Call, Model, Small, diagram_of, nearest_causes }
 
 fn stormy(seed: Int) -> Scenario {
@@ -124,6 +125,106 @@ test "when several die partway, a group names the nearest, and only their depend
     called = nearest_causes(truth, first, found.unanswered, is_finished: true)
     expect called.all(cause => group.waiting_for.has(cause))
   }
+}
+
+// Ticks that are picked blindly seldom fall just after an agent's report.
+type Death = silent | at(Early) | after_reporting_wave(Soon)
+type Soon = Int where 0 <= it <= 3
+
+// What someone who could see inside every machine would know at the end of a run.
+data Watched {
+  scenario: Scenario,              // With a stop for each death that happened.
+  agents: List<Agent>,             // Each as it last was.
+  reported: Set<Service> = Set(),  // Those whose waves reached the collector.
+}
+
+fn watch(truth: Diagram, scenario: Scenario, deaths: [Death?]) -> Watched {
+  agents = List.filled_by(truth.names.size, service => fresh(truth, service))
+  var seen = Watched { scenario, agents }
+  var simulation = Simulation {
+    machines: agents.map(agent => Machine.running(Node(agent))),
+    network: Network(scenario.faults, random.stream(scenario.seed, 0)),
+    collector: Collector(agents.size, scenario.patience),
+    crash_rng: random.stream(scenario.seed, 1),
+  }
+
+  for service, death in deaths {
+    if death is some(:silent) { seen.scenario.stops[service] = 0 }
+    if death is some(:at(tick)) { seen.scenario.stops[service] = tick }
+  }
+
+  while not simulation.collector.is_done(simulation.now) {
+    simulation.crash_and_restart(seen.scenario)
+    simulation.send()
+    simulation.now += 1
+    simulation.deliver()
+    for service, report in simulation.collector.answers(simulation.now) {
+      if simulation.machines[service] is :running(node) { seen.agents[service] = node.saved() }
+      if report?.knowledge.wave() is none or not seen.reported.add(service) { continue }
+      if deaths[service] is some(:after_reporting_wave(ticks)) {
+        seen.scenario.stops[service] = simulation.now + ticks
+      }
+    }
+  }
+
+  seen
+}
+
+// Whether one more message from the dead agent would bring the live one closer to its wave, or
+// nothing that the others could say would settle all of its own calls.
+fn still_needs(truth: Diagram, live: Agent, dead: Agent) -> Bool {
+  service = live.knowledge.service
+  var told = copy live, told_by_others = copy live
+  told.learn(dead.knowledge)
+  for other in settled(truth, silent: service) {
+    if other.knowledge.service != dead.knowledge.service { told_by_others.learn(other.knowledge) }
+  }
+
+  group = Model(truth).group(service)
+  progress(told, group) > progress(live, group) or not told_by_others.knowledge.counted.has(service)
+}
+
+// Of the labels that come from its callers, an agent needs only those of its own group.
+fn progress(agent: Agent, group: [Service]) -> Int {
+  known = agent.knowledge
+  known.downstream.count()
+    + known.counted.count()
+    + group.count(member => known.upstream.heard.has(member))
+}
+
+test "a dead agent is unanswered just if it reported no wave, or a live one still needs it" (
+  calls: List<Call>,
+  deaths: [Death?; 7],
+  seed: Int,
+) {
+  truth = diagram_of(calls)
+  services = Model(truth).services()
+  seen = watch(truth, stormy(seed), deaths)
+  dead = services.filter(service => seen.scenario.stops.has(service))
+  waiting = services.filter(service => not dead.has(service) and not seen.reported.has(service))
+
+  found = run(truth, seen.scenario).plan
+  expect_safe(truth, found)
+  expect found.unanswered == dead.filter(service => {
+    not seen.reported.has(service)
+      or waiting.any(live => still_needs(truth, seen.agents[live], seen.agents[service]))
+  })
+
+  for group in found.groups {
+    expect (group.wave is none) == not group.waiting_for.is_empty()
+    expect (group.wave is none) == Model(truth).wave_depends_on(group.members[0], found.unanswered)
+  }
+}
+
+// With no faults, an agent's neighbors get its wave in the same tick as the collector does.
+test "agents that die once they've reported and passed on their waves change nothing" (
+  calls: List<Call>,
+  deaths: [Death?; 7],
+) {
+  truth = diagram_of(calls)
+  others = deaths.map(death => if death is some(:after_reporting_wave(_)) { none } else { death })
+  expect run(truth, watch(truth, Scenario {}, deaths).scenario).plan
+    == run(truth, watch(truth, Scenario {}, others).scenario).plan
 }
 
 type Tenths = Int where 0 <= it <= 10
