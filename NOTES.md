@@ -1,7 +1,6 @@
 # Notes
 
 ## Open questions about the spec
-- **Should a wave that an agent has reported outlive it?** We say only if the whole plan completes. In examples/bank.txt, `--stop customers 50` places all 12 services. Add `--silent web`, which nothing calls, and only 2 are placed, since customers dies during the wait for web. Keeping its report would be as safe, and would place 11.
 - **How sure should we be before calling an agent unanswered?** We go by `--patience` alone, and print no hint that the agent may be alive. At the default, that blames live agents in about one run in ten of the bank at `--loss 90`, and some 20 of 10,000 at `--loss 70` when one is silent. The wait could grow with the loss and the number of services instead.
 
 ## Rules that must always hold
@@ -12,6 +11,8 @@
 5. Lost, late or repeated messages and crashes can delay the plan, but never change it.
 6. An agent is told only its own callers and callees, and learns the rest from their messages. Review is enough to stop a change that hands agents the whole diagram, so long as README.md says so.
 7. A line is either read as just the calls that it shows, or refused.
+8. An agent that dies after it has reported its wave, and passed on all that the others need from it, changes nothing in the plan.
+9. Given enough patience, every group that has no wave names an unanswered agent that it's waiting for.
 
 ## Other rules
 - Estates of up to 10,000 services are in scope, and the time and memory that README.md gives are good enough. A larger one isn't refused.
@@ -27,7 +28,9 @@
 - An unfinished group may be listed as several smaller ones, each marked incomplete.
 - A crash lasts from 1 to 10 ticks. It loses the agent's retries and the messages that arrive meanwhile, but not what it had learned.
 - Retries and reports go out every 5 ticks. The run ends when every agent has reported a wave, or after `--patience` ticks in which no report said anything new.
-- If patience runs out, an agent that wasn't heard in the second half of that wait is unanswered, and its earlier reports are set aside. So heavy loss or long delays need more patience, or live agents will be called unanswered. With less than 10, that can happen with no faults at all.
+- If patience runs out, an agent that wasn't heard in the second half of that wait is taken for dead. So heavy loss or long delays need more patience, or live agents may be called unanswered. With less than 10, that can happen with no faults at all.
+- A dead agent that had reported its wave has answered, and is listed in its group. It's unanswered, and its reports are set aside, if it hadn't, or if a live caller or callee with no wave still needs something from it.
+- An agent needs the wave of each callee outside its group. From callees inside it, it needs the labels of all that the group reaches, and word that every member's calls are settled. From callers inside it, it needs the members' labels. Any dead neighbor that could have given it what it lacks is unanswered, even if it's also waiting for another agent.
 - A group with no wave is "waiting for" the nearest unanswered agents that it reaches. If its members are in doubt, it also names the nearest that reach it, unless it had already heard from everything that it reaches. It may not know of one that lies behind another, and it never names one that it doesn't depend on. If it knows of none, it's waiting for more time.
 - An unanswered service is in no group. A plan that has one is incomplete, even if no group depends on it.
 - If an agent is given several stops, the earliest counts.

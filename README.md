@@ -36,13 +36,15 @@ Some faults are on by default, and `--help` lists the options. A count of messag
 
 In the last two, the groups that depend on that agent are listed as incomplete, with what they're waiting for. The exit code is 0 for a complete plan, 1 for an incomplete one, 2 for bad input and 3 if output was lost.
 
+An agent that has reported its wave has answered, even if it dies afterwards. The exception is one that died before passing on something that a live agent with no wave still needs. That one is unanswered, so that the plan names the cause.
+
 On one core, 10,000 services with four calls each took 7 s and 300 MB, and 25,000 took 32 s and 1.4 GB. Memory grows with the square of the services. Long paths are slowest: one ring of 8,000 took a minute.
 
 ## How it works
 1. Each agent passes labels forward to its callees and backward to its callers. It tracks which services have been named and which have been heard from, so it knows when there are no more (src/labels.stet).
 2. The labels that come from both directions are its group. The members pool the waves of their calls out of the group, and take the next wave (src/knowledge.stet, src/agent.stet).
 3. An agent saves what it learns, and repeats its news until each neighbor confirms it (src/node.stet).
-4. A collector gathers the agents' reports, and never tells them anything. Each report names one call inside its group, and following those gives the sample cycle (src/collector.stet, src/answers.stet, src/plan.stet).
+4. A collector gathers the agents' reports, and never tells them anything. Each report names one call inside its group, and following those gives the sample cycle. A report also says which calls aren't settled yet, so the collector can tell whether a dead agent is still needed (src/collector.stet, src/answers.stet, src/plan.stet).
 
 ## What's proved and what's tested
 These are proved of the plan from any run that ends, for every diagram, seed and mix of faults. The claims are on `run` in src/simulation.stet, and their terms are in src/plan.stet and src/truth.stet.
@@ -62,7 +64,8 @@ The limits in package.stet have the compiler check that only the simulation make
 
 The proofs start from a list of calls between numbered services, and stop at the plan, before it's printed. They don't say that a run ends, or that it never panics, and a plan that called every agent unanswered would meet them. So the rest is only tested:
 - The agents do finish, given enough patience, and then the sample cycles and the order within a wave don't depend on the faults either.
-- Given enough patience, the agents that are called unanswered are the silent or dead ones, and they hold up only what depends on them. With too little, live ones are called unanswered too.
+- Given enough patience, the agents that are called unanswered are just the silent or dead ones that reported no wave, or that a live agent with no wave still needs. They hold up only what depends on them, and every group with no wave names one. With too little, live ones are called unanswered too.
+- An agent that dies once it has reported its wave and passed it on changes nothing in the plan.
 - "Waiting for" also names the nearest unanswered agents that a group reaches through other services, and those that may be members of it.
 - The simulation does lose, delay and repeat messages, and crash and stop agents, as the options ask.
 - Reading the diagram and the options, printing the plan, and the exit code. That each name keeps to the rules above is checked on every run.

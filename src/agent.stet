@@ -7,25 +7,29 @@ import ./truth {
   are_neighbors, are_together, calls, calls_another_member, continues_cycle, has_company,
 }
 
-pub type Agent {
-  pub readonly knowledge: Knowledge,
-  callers: BitSet,
-  callees: BitSet,
+pub type Agent { pub readonly knowledge: Knowledge, pub readonly links: Links }
+
+// Whom an agent can learn from. Its reports carry a copy, to show what it's still waiting for. The
+// callers and callees never change, so the copies share them.
+pub type Links {
+  callers: Frozen<BitSet>,
+  callees: Frozen<BitSet>,
   unsettled: BitSet,  // The callees that aren't yet known to be in this group or to have a wave.
+  pub readonly version: Int = 0,  // Grows whenever a call is settled.
 }
 
 pub spec fn Agent.is_true(self, truth: Diagram) -> Bool {
   @knowledge.is_true(truth) and every other: Int {
-    @callers.has(other) == calls(truth, other, @knowledge.service)
-      and @callees.has(other) == calls(truth, @knowledge.service, other)
-      and if @callees.has(other) and not @unsettled.has(other) {
+    @links.callers.has(other) == calls(truth, other, @knowledge.service)
+      and @links.callees.has(other) == calls(truth, @knowledge.service, other)
+      and if @links.callees.has(other) and not @links.unsettled.has(other) {
         @knowledge.allows_for(truth, other)
       }
   }
 }
 
 pub spec fn Agent.talks_to(self, other: Int) -> Bool {
-  other != @knowledge.service and (@callers.has(other) or @callees.has(other))
+  other != @knowledge.service and (@links.callers.has(other) or @links.callees.has(other))
 }
 
 pub fn Agent.new(service: Service, callers: [Service], callees: [Service]) -> Agent {
@@ -40,7 +44,13 @@ pub fn Agent.new(service: Service, callers: [Service], callees: [Service]) -> Ag
   var knowledge = Knowledge(service, callers, callees), unsettled = BitSet.of(callees)
   unsettled.remove(service)
   if unsettled.is_empty() { knowledge.count_self() }
-  Agent { knowledge, callers: BitSet.of(callers), callees: BitSet.of(callees), unsettled }
+  links = Links {
+    callers: Frozen.of(BitSet.of(callers)),
+    callees: Frozen.of(BitSet.of(callees)),
+    unsettled,
+  }
+
+  Agent { knowledge, links }
 }
 
 // The agents that this one talks to.
@@ -49,28 +59,28 @@ pub fn Agent.neighbors(self) -> List<Service> {
     @talks_to(other) == any listed in result { listed == other }
   }
 
-  var both = copy @callers
-  both.add_all(@callees)
+  var both = @links.both_ways()
   both.remove(@knowledge.service)
   both.list()
 }
 
 pub fn Agent.learn(edit self, neighbor: Knowledge) {
   claim @knowledge.service == old @knowledge.service
-  claim identical(@callers, old @callers) and identical(@callees, old @callees)
+  claim identical(@links.callers, old @links.callers)
+    and identical(@links.callees, old @links.callees)
 
   // A stranger teaches it nothing.
-  claim @callers.has(neighbor.service)
-    or @callees.has(neighbor.service)
+  claim @links.callers.has(neighbor.service)
+    or @links.callees.has(neighbor.service)
     or identical(self, old self)
   claim every truth: Diagram {
     if (old self).is_true(truth) and neighbor.is_true(truth) { @is_true(truth) }
   }
 
-  if @callers.has(neighbor.service) { @knowledge.learn_from_caller(neighbor) }
-  if @callees.has(neighbor.service) and @knowledge.learn_from_callee(neighbor) {
-    @unsettled.remove(neighbor.service)
-    if @unsettled.is_empty() { @knowledge.count_self() }
+  if @links.callers.has(neighbor.service) { @knowledge.learn_from_caller(neighbor) }
+  if @links.callees.has(neighbor.service) and @knowledge.learn_from_callee(neighbor) {
+    if @links.unsettled.remove(neighbor.service) { @links.version += 1 }
+    if @links.unsettled.is_empty() { @knowledge.count_self() }
   }
 }
 
@@ -91,8 +101,27 @@ pub fn Agent.next_in_group(self) -> Service? {
   }
 
   var inside = @knowledge.members()
-  inside.retain_all(@callees)
+  inside.retain_all(@links.callees)
   calls_itself = inside.remove(@knowledge.service)
   if inside.first_from(0) is some(callee) { return callee }
   if calls_itself { @knowledge.service } else { none }
+}
+
+pub fn Links.both_ways(self) -> BitSet {
+  var both = BitSet.new()
+  both.add_all(@callers)
+  both.add_all(@callees)
+  both
+}
+
+// Whether the agent, which knows `own`, lacks something for its wave that would come from this
+// neighbor. The neighbor has its wave, and so has all that the members of its group could need.
+pub fn Links.needs(self, own: Knowledge, neighbor: Knowledge) -> Bool {
+  members = neighbor.members()
+  if not members.has(own.service) { return @unsettled.has(neighbor.service) }
+
+  lacks_downstream = not own.downstream.is_complete() or not own.counted.has_all(members)
+  lacks_upstream = not own.upstream.heard.has_all(members)
+  (lacks_downstream and @callees.has(neighbor.service))
+    or (lacks_upstream and @callers.has(neighbor.service))
 }

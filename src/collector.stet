@@ -1,5 +1,7 @@
-// Gathers the agents' reports, and decides when to stop waiting. It knows how many services there
-// are, but none of their calls, and it never tells an agent anything.
+// Gathers the agents' reports, and decides when to stop waiting. It's told only how many services
+// there are, and it never tells an agent anything.
+import bitset { BitSet }
+import ./agent { Links }
 import ./diagram { Diagram }
 import ./node { Snapshot, Tick }
 import ./plan { are_true }
@@ -11,7 +13,7 @@ pub type Collector {
   without_wave: Int,  // How many agents haven't reported one.
 }
 
-data Entry { best: Frozen<Snapshot>, heard_at: Tick }
+data Entry { best: Frozen<Snapshot>, links: Frozen<Links>, heard_at: Tick }
 
 pub spec fn Collector.is_true(self, truth: Diagram) -> Bool {
   @entries.size == truth.names.size and every service, slot in @entries {
@@ -25,8 +27,9 @@ pub fn Collector.new(service_count: Size, patience: Int) -> Collector {
   Collector { patience, entries: List.filled(service_count, none), without_wave: service_count }
 }
 
-// Keeps each agent's best report, which may not be the last to arrive.
-pub fn Collector.receive(edit self, report: Frozen<Snapshot>, now: Tick) {
+// Keeps each agent's best report, which may not be the last to arrive. Settling a call may
+// teach an agent nothing else, so its links have a version of their own.
+pub fn Collector.receive(edit self, report: Frozen<Snapshot>, links: Frozen<Links>, now: Tick) {
   claim every truth: Diagram {
     if (old self).is_true(truth) and report.is_true(truth) { @is_true(truth) }
   }
@@ -34,12 +37,13 @@ pub fn Collector.receive(edit self, report: Frozen<Snapshot>, now: Tick) {
   service = report.knowledge.service
   if edit @entries[service] is some(entry) {
     entry.heard_at = now
+    if links.version > entry.links.version { entry.links = links }
     if report.version <= entry.best.version { return }
     if entry.best.knowledge.wave() is not none { @without_wave += 1 }
   }
 
   if report.knowledge.wave() is not none { @without_wave -= 1 }
-  @entries[service] = Entry { best: report, heard_at: now }
+  @entries[service] = Entry { best: report, links, heard_at: now }
   @progress_at = now
 }
 
@@ -47,15 +51,42 @@ pub fn Collector.is_done(self, now: Tick) -> Bool {
   @without_wave == 0 or now - @progress_at >= @patience
 }
 
-// Each agent's best report, or none if it's unanswered. If the collector had to give up, that goes
-// for any agent that was silent for the second half of the wait, since it may be the cause.
+// Each agent's best report, or none if it's unanswered. One that has gone quiet has answered only
+// if it reported a wave, and isn't what's keeping a live agent from its own.
 pub fn Collector.answers(self, now: Tick) -> List<Frozen<Snapshot>?> {
   claim every truth: Diagram {
     if @is_true(truth) { are_true(result, truth) }
   }
 
+  needed = @still_needed(now)
   @entries.map(slot => {
     entry = try slot
-    if @without_wave == 0 or now - entry.heard_at <= @patience / 2 { entry.best } else { none }
+    has_done_its_part = entry.has_wave() and not needed.has(entry.best.knowledge.service)
+    if has_done_its_part or @is_live(entry, now) { entry.best } else { none }
   })
 }
+
+// The agents with a wave that haven't passed on all that the live ones without a wave need.
+fn Collector.still_needed(self, now: Tick) -> BitSet {
+  var needed = BitSet.new()
+  for slot in @entries {
+    entry = slot else continue
+    if entry.has_wave() or not @is_live(entry, now) { continue }
+    for service in entry.links.both_ways().iter() {
+      if @entries[service] is some(neighbor)
+          and neighbor.has_wave()
+          and entry.links.needs(entry.best.knowledge, neighbor.best.knowledge) {
+        needed.add(service)
+      }
+    }
+  }
+
+  needed
+}
+
+// Whether the agent was heard in the second half of the wait.
+fn Collector.is_live(self, entry: Entry, now: Tick) -> Bool {
+  now - entry.heard_at <= @patience / 2
+}
+
+fn Entry.has_wave(self) -> Bool { @best.knowledge.wave() is not none }

@@ -1,4 +1,5 @@
 import ./agent { Agent }
+import ./gossip { fresh, settled }
 
 // Service 0 calls service 1, which has its wave from the start.
 fn callee() -> Agent { Agent(1, callers: [0], callees: []) }
@@ -10,7 +11,9 @@ fn finished_caller() -> Agent {
   caller
 }
 
-fn Collector.hear(edit self, agent: Agent, now: Tick) { @receive(Snapshot.of(agent), now) }
+fn Collector.hear(edit self, agent: Agent, now: Tick) {
+  @receive(Snapshot.of(agent), Frozen.of(agent.links), now)
+}
 
 fn Collector.holds(self, now: Tick, expected: [Agent?]) -> Bool {
   @answers(now).map(answer => answer?.version)
@@ -44,10 +47,43 @@ test "a late report doesn't replace a better one, and isn't progress" {
   expect collector.is_done(11) and collector.holds(11, [finished_caller(), none])
 }
 
-test "an agent that has gone quiet is unanswered" {
+test "an agent that has gone quiet is unanswered if a live one still needs its wave" {
   var collector = Collector(2, patience: 10)
   collector.hear(callee(), 1)
   collector.hear(waiting_caller(), 2)
   collector.hear(waiting_caller(), 7)
   expect collector.is_done(12) and collector.holds(12, [waiting_caller(), none])
+}
+
+test "a quiet agent's wave is kept if it got through, even when that taught nothing new" {
+  // Service 0 calls 1, 2 and the silent 3. It gets all that 2 knows through 1, which calls 2.
+  var caller = Agent(0, callers: [], callees: [1, 2, 3])
+  var middle = Agent(1, callers: [0], callees: [2])
+  last = Agent(2, callers: [0, 1], callees: [])
+  middle.learn(last.knowledge)
+  caller.learn(middle.knowledge)
+  before = copy caller
+  caller.learn(last.knowledge)
+  expect Snapshot.of(caller).version == Snapshot.of(before).version
+
+  var collector = Collector(4, patience: 10)
+  for agent in [middle, last, before] { collector.hear(agent, 1) }
+  collector.hear(before, 7)
+  expect collector.holds(11, [caller, middle, none, none])
+
+  collector.hear(caller, 8)
+  collector.hear(before, 9)  // A late report doesn't undo it.
+  expect collector.is_done(11) and collector.holds(11, [caller, middle, last, none])
+}
+
+test "a quiet member is unanswered only if it's the way to what another member lacks" {
+  // The ring 0 -> 1 -> 2 -> 0, where 1 and 2 learn everything, and 0 hears from just one side.
+  truth = diagram.parse("a -> b\nb -> c\nc -> a")
+  done = settled(truth)
+  heard = each(1, 2)
+  var live = fresh(truth, 0), collector = Collector(3, patience: 10)
+  live.learn(done[heard].knowledge)
+  for agent in [live, done[1], done[2]] { collector.hear(agent, 1) }
+  collector.hear(live, 10)
+  expect collector.holds(11, if heard == 1 { [live, done[1], none] } else { [live, none, done[2]] })
 }

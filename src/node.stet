@@ -4,7 +4,7 @@
 // The Agent is a node's saved state, and is updated before a receipt goes out. The rest is lost in
 // a crash. Saving nothing would be as safe, but a wave needs those of all the callees, so in a deep
 // diagram frequent crashes would lose waves faster than they could be worked out again.
-import ./agent { Agent }
+import ./agent { Agent, Links }
 import ./diagram { Diagram, Service }
 import ./knowledge { Knowledge }
 import ./truth { are_linked, are_together, calls, continues_cycle }
@@ -17,11 +17,12 @@ pub const retry_interval = 5
 pub data Snapshot { version: Int, knowledge: Knowledge, next_in_group: Service? }
 
 pub type Message = labels(Frozen<Snapshot>) | receipt(from: Service, version: Int)
-pub type Packet = to_agent(Service, Message) | to_collector(Frozen<Snapshot>)
+pub type Packet = to_agent(Service, Message) | to_collector(Frozen<Snapshot>, Frozen<Links>)
 
 pub type Node {
   agent: Agent,
   latest: Frozen<Snapshot>,
+  links: Frozen<Links>,  // A copy of the agent's, for the reports to share.
   has_new_labels: Bool = false,
   unconfirmed: Set<Service>,  // The neighbors that may not have the latest snapshot.
   send_at: Tick = 0,
@@ -41,7 +42,7 @@ pub spec fn Message.sender(self) -> Int {
 pub spec fn Packet.sender(self) -> Int {
   match self {
     :to_agent(_, message) => message.sender()
-    :to_collector(report) => report.knowledge.service
+    :to_collector(report, _) => report.knowledge.service
   }
 }
 
@@ -67,7 +68,7 @@ pub spec fn Message.is_true(self, truth: Diagram) -> Bool {
 pub spec fn Packet.is_true(self, truth: Diagram) -> Bool {
   match self {
     :to_agent(_, message) => message.is_true(truth) and @is_local(truth)
-    :to_collector(report) => report.is_true(truth)
+    :to_collector(report, _) => report.is_true(truth)
   }
 }
 
@@ -95,7 +96,12 @@ pub fn Node.new(take agent: Agent) -> Node {
     if (old agent).is_true(truth) { result.is_true(truth) }
   }
 
-  Node { latest: Snapshot.of(agent), unconfirmed: Set.of(agent.neighbors()), agent }
+  Node {
+    latest: Snapshot.of(agent),
+    links: Frozen.of(agent.links),
+    unconfirmed: Set.of(agent.neighbors()),
+    agent,
+  }
 }
 
 // What a crash leaves behind.
@@ -143,11 +149,12 @@ pub fn Node.tick(edit self, now: Tick) -> List<Packet> {
     @send_at = now
   }
 
+  if @has_new_labels and @agent.links.version > @links.version { @links = Frozen.of(@agent.links) }
   @has_new_labels = false
   if now < @send_at { return [] }
 
   @send_at = now + retry_interval
-  var packets: List<Packet> = [:to_collector(@latest)]
+  var packets: List<Packet> = [:to_collector(@latest, @links)]
   for neighbor in @unconfirmed { packets.push(:to_agent(neighbor, :labels(@latest))) }
   packets
 }
