@@ -278,6 +278,16 @@ test "an agent works until its earliest stop, and no longer" with scenarios {
   })
 }
 
+const hint = "An unanswered agent may only be slow. If it's running, try a greater --patience."
+
+test "when live agents are called unanswered, it says that they may only be slow" with scenarios {
+  with_tool(() => {
+    result = run_command("bank --silent web --patience 7")
+    expect result.exit_code == 1 and result.stdout.contains("Unanswered: accounts, cards, web\n")
+    expect result.stderr.ends_with("\n{hint}\n")
+  })
+}
+
 // The plan is the same whatever the faults, so only the traffic shows an option that's ignored.
 test "each option reaches the simulation" with scenarios {
   truth = diagram.parse(bank.utf8_lossy())
