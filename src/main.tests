@@ -288,6 +288,32 @@ test "when live agents are called unanswered, it says that they may only be slow
   })
 }
 
+type ShortWait = Int where 1 <= it <= 30
+
+test "the hint is on standard error just when the plan has an unanswered agent" (
+  calls: List<Call>,
+  death: (Small, ShortWait)?,
+  patience: ShortWait,
+  seed: u16,
+) with scenarios {
+  input = Bank { names: awkward_names, calls: calls.map(call => (Size(call.from), Size(call.to))) }
+  stop = if death is some((service, at)) { "--stop {awkward_names[service]} {at}" } else { "" }
+  with_tool(() => {
+    result =
+      run_command("--seed {seed} --loss 50 --patience {patience} {stop}", input: input.text())
+    expected: List<Str> = if result.stdout.contains("Unanswered: ") { [hint] } else { [] }
+    expect result.stderr.lines()[1..] == expected and not result.stdout.contains(hint)
+  })
+}
+
+test "an incomplete plan that blames nobody has no hint" with scenarios {
+  with_tool(() => {
+    result = run_command("--seed 36 --loss 50 --patience 10", input: "a -> b")
+    expect result.exit_code == 1 and not result.stdout.contains("Unanswered: ")
+    expect not result.stderr.contains(hint)
+  })
+}
+
 // The plan is the same whatever the faults, so only the traffic shows an option that's ignored.
 test "each option reaches the simulation" with scenarios {
   truth = diagram.parse(bank.utf8_lossy())
