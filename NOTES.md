@@ -1,7 +1,7 @@
 # Notes
 
 ## Open questions about the spec
-- **How sure should we be before calling an agent unanswered?** We go by `--patience` alone, and print no hint that the agent may be alive. At the default, that blames live agents in about one run in ten of the bank at `--loss 90`, and some 20 of 10,000 at `--loss 70` when one is silent. The wait could grow with the loss and the number of services instead.
+None.
 
 ## Rules that must always hold
 1. Two services share a finished group exactly when each can reach the other through calls.

@@ -38,6 +38,8 @@ In the last two, the groups that depend on that agent are listed as incomplete, 
 
 An agent that has reported its wave has answered, even if it dies afterwards. The exception is one that died before passing on something that a live agent with no wave still needs. That one is unanswered, so that the plan names the cause.
 
+A slow agent can't be told from a dead one. So whenever a plan has an unanswered agent, a line on standard error suggests a greater `--patience`.
+
 On one core, 10,000 services with four calls each took 7 s and 300 MB, and 25,000 took 32 s and 1.4 GB. Memory grows with the square of the services. Long paths are slowest: one ring of 8,000 took a minute.
 
 ## How it works
@@ -68,6 +70,6 @@ The proofs start from a list of calls between numbered services, and stop at the
 - An agent that dies once it has reported its wave and passed it on changes nothing in the plan.
 - "Waiting for" also names the nearest unanswered agents that a group reaches through other services, and those that may be members of it.
 - The simulation does lose, delay and repeat messages, and crash and stop agents, as the options ask.
-- Reading the diagram and the options, printing the plan, and the exit code. That each name keeps to the rules above is checked on every run.
+- Reading the diagram and the options, printing the plan and the hint about `--patience`, and the exit code. That each name keeps to the rules above is checked on every run.
 
 Plans for generated diagrams of seven services are compared with a plain model (src/model.tests), under storms, deaths and too little patience. All that the command prints is compared with a separate reference (test/reference.stet), for generated diagrams of up to 140 services, and through the built program for seven large ones of up to 10,000.

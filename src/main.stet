@@ -72,6 +72,7 @@ fn run(options: Options) -> u8 {
   }
 
   io.print_error(printout.traffic_line(outcome))
+  if not outcome.plan.unanswered.is_empty() { io.print_error(printout.patience_hint) }
   if outcome.plan.is_complete() { 0 } else { 1 }
 }
 

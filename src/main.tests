@@ -328,7 +328,7 @@ test "each option reaches the simulation" with scenarios {
   with_tool(() => {
     faults = "--loss 20 --repeats 40 --delay 6 --crashes 3"
     result = run_command("bank --seed 7 {faults} --stop fraud 4 --patience 90")
-    expect result.stderr == "{printout.traffic_line(outcome)}\n"
+    expect result.stderr == "{printout.traffic_line(outcome)}\n{hint}\n"
   })
 }
 

@@ -3,6 +3,9 @@ import ./diagram { Service }
 import ./plan { Group, Plan }
 import ./simulation { Outcome }
 
+pub const patience_hint =
+  "An unanswered agent may only be slow. If it's running, try a greater --patience."
+
 pub fn plan_text(found: Plan, names: [Text]) -> Text {
   var text = "", last_heading = ""
   for index, group in found.groups {
