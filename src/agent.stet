@@ -7,13 +7,12 @@ import ./truth {
   are_neighbors, are_together, calls, calls_another_member, continues_cycle, has_company,
 }
 
-pub type Agent { pub readonly knowledge: Knowledge, pub readonly links: Links }
+pub type Agent { pub readonly knowledge: Knowledge, pub readonly links: Frozen<Links> }
 
-// Whom an agent can learn from. Its reports carry a copy, to show what it's still waiting for. The
-// callers and callees never change, so the copies share them.
+// Whom an agent can learn from. Its reports share this, to show what it's still waiting for.
 pub type Links {
-  callers: Frozen<BitSet>,
-  callees: Frozen<BitSet>,
+  callers: BitSet,
+  callees: BitSet,
   unsettled: BitSet,  // The callees that aren't yet known to be in this group or to have a wave.
   pub readonly version: Int = 0,  // Grows whenever a call is settled.
 }
@@ -44,13 +43,8 @@ pub fn Agent.new(service: Service, callers: [Service], callees: [Service]) -> Ag
   var knowledge = Knowledge(service, callers, callees), unsettled = BitSet.of(callees)
   unsettled.remove(service)
   if unsettled.is_empty() { knowledge.count_self() }
-  links = Links {
-    callers: Frozen.of(BitSet.of(callers)),
-    callees: Frozen.of(BitSet.of(callees)),
-    unsettled,
-  }
-
-  Agent { knowledge, links }
+  links = Links { callers: BitSet.of(callers), callees: BitSet.of(callees), unsettled }
+  Agent { knowledge, links: Frozen.of(links) }
 }
 
 // The agents that this one talks to.
@@ -79,7 +73,13 @@ pub fn Agent.learn(edit self, neighbor: Knowledge) {
 
   if @links.callers.has(neighbor.service) { @knowledge.learn_from_caller(neighbor) }
   if @links.callees.has(neighbor.service) and @knowledge.learn_from_callee(neighbor) {
-    if @links.unsettled.remove(neighbor.service) { @links.version += 1 }
+    if @links.unsettled.has(neighbor.service) {
+      @links.edit_value(links => {
+        links.unsettled.remove(neighbor.service)
+        links.version += 1
+      })
+    }
+
     if @links.unsettled.is_empty() { @knowledge.count_self() }
   }
 }
@@ -108,8 +108,7 @@ pub fn Agent.next_in_group(self) -> Service? {
 }
 
 pub fn Links.both_ways(self) -> BitSet {
-  var both = BitSet.new()
-  both.add_all(@callers)
+  var both = copy @callers
   both.add_all(@callees)
   both
 }

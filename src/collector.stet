@@ -1,7 +1,6 @@
 // Gathers the agents' reports, and decides when to stop waiting. It's told only how many services
 // there are, and it never tells an agent anything.
 import bitset { BitSet }
-import ./agent { Links }
 import ./diagram { Diagram }
 import ./node { Snapshot, Tick }
 import ./plan { are_true }
@@ -13,7 +12,7 @@ pub type Collector {
   without_wave: Int,  // How many agents haven't reported one.
 }
 
-data Entry { best: Frozen<Snapshot>, links: Frozen<Links>, heard_at: Tick }
+data Entry { best: Frozen<Snapshot>, heard_at: Tick }
 
 pub spec fn Collector.is_true(self, truth: Diagram) -> Bool {
   @entries.size == truth.names.size and every service, slot in @entries {
@@ -27,9 +26,8 @@ pub fn Collector.new(service_count: Size, patience: Int) -> Collector {
   Collector { patience, entries: List.filled(service_count, none), without_wave: service_count }
 }
 
-// Keeps each agent's best report, which may not be the last to arrive. Settling a call may
-// teach an agent nothing else, so its links have a version of their own.
-pub fn Collector.receive(edit self, report: Frozen<Snapshot>, links: Frozen<Links>, now: Tick) {
+// Keeps each agent's best report, which may not be the last to arrive.
+pub fn Collector.receive(edit self, report: Frozen<Snapshot>, now: Tick) {
   claim every truth: Diagram {
     if (old self).is_true(truth) and report.is_true(truth) { @is_true(truth) }
   }
@@ -37,13 +35,17 @@ pub fn Collector.receive(edit self, report: Frozen<Snapshot>, links: Frozen<Link
   service = report.knowledge.service
   if edit @entries[service] is some(entry) {
     entry.heard_at = now
-    if links.version > entry.links.version { entry.links = links }
-    if report.version <= entry.best.version { return }
+    if report.version <= entry.best.version {
+      // Settling a call may teach an agent nothing else. That's kept, but isn't progress.
+      if report.links.version > entry.best.links.version { entry.best = report }
+      return
+    }
+
     if entry.best.knowledge.wave() is not none { @without_wave += 1 }
   }
 
   if report.knowledge.wave() is not none { @without_wave -= 1 }
-  @entries[service] = Entry { best: report, links, heard_at: now }
+  @entries[service] = Entry { best: report, heard_at: now }
   @progress_at = now
 }
 
@@ -72,10 +74,10 @@ fn Collector.still_needed(self, now: Tick) -> BitSet {
   for slot in @entries {
     entry = slot else continue
     if entry.has_wave() or not @is_live(entry, now) { continue }
-    for service in entry.links.both_ways().iter() {
+    for service in entry.best.links.both_ways().iter() {
       if @entries[service] is some(neighbor)
           and neighbor.has_wave()
-          and entry.links.needs(entry.best.knowledge, neighbor.best.knowledge) {
+          and entry.best.links.needs(entry.best.knowledge, neighbor.best.knowledge) {
         needed.add(service)
       }
     }

@@ -11,9 +11,7 @@ fn finished_caller() -> Agent {
   caller
 }
 
-fn Collector.hear(edit self, agent: Agent, now: Tick) {
-  @receive(Snapshot.of(agent), Frozen.of(agent.links), now)
-}
+fn Collector.hear(edit self, agent: Agent, now: Tick) { @receive(Snapshot.of(agent), now) }
 
 fn Collector.holds(self, now: Tick, expected: [Agent?]) -> Bool {
   @answers(now).map(answer => answer?.version)

@@ -14,15 +14,19 @@ pub type Tick = Int
 pub const retry_interval = 5
 
 // What an agent knew at one time. A higher version from the same agent says more.
-pub data Snapshot { version: Int, knowledge: Knowledge, next_in_group: Service? }
+pub data Snapshot {
+  version: Int,
+  knowledge: Knowledge,
+  links: Frozen<Links>,
+  next_in_group: Service?,
+}
 
 pub type Message = labels(Frozen<Snapshot>) | receipt(from: Service, version: Int)
-pub type Packet = to_agent(Service, Message) | to_collector(Frozen<Snapshot>, Frozen<Links>)
+pub type Packet = to_agent(Service, Message) | to_collector(Frozen<Snapshot>)
 
 pub type Node {
   agent: Agent,
   latest: Frozen<Snapshot>,
-  links: Frozen<Links>,  // A copy of the agent's, for the reports to share.
   has_new_labels: Bool = false,
   unconfirmed: Set<Service>,  // The neighbors that may not have the latest snapshot.
   send_at: Tick = 0,
@@ -42,7 +46,7 @@ pub spec fn Message.sender(self) -> Int {
 pub spec fn Packet.sender(self) -> Int {
   match self {
     :to_agent(_, message) => message.sender()
-    :to_collector(report, _) => report.knowledge.service
+    :to_collector(report) => report.knowledge.service
   }
 }
 
@@ -68,7 +72,7 @@ pub spec fn Message.is_true(self, truth: Diagram) -> Bool {
 pub spec fn Packet.is_true(self, truth: Diagram) -> Bool {
   match self {
     :to_agent(_, message) => message.is_true(truth) and @is_local(truth)
-    :to_collector(report, _) => report.is_true(truth)
+    :to_collector(report) => report.is_true(truth)
   }
 }
 
@@ -85,6 +89,7 @@ pub fn Snapshot.of(agent: Agent) -> Frozen<Snapshot> {
   Frozen.of(Snapshot {
     version: agent.knowledge.amount(),
     knowledge: agent.knowledge,
+    links: agent.links,
     next_in_group: agent.next_in_group(),
   })
 }
@@ -96,12 +101,7 @@ pub fn Node.new(take agent: Agent) -> Node {
     if (old agent).is_true(truth) { result.is_true(truth) }
   }
 
-  Node {
-    latest: Snapshot.of(agent),
-    links: Frozen.of(agent.links),
-    unconfirmed: Set.of(agent.neighbors()),
-    agent,
-  }
+  Node { latest: Snapshot.of(agent), unconfirmed: Set.of(agent.neighbors()), agent }
 }
 
 // What a crash leaves behind.
@@ -147,14 +147,16 @@ pub fn Node.tick(edit self, now: Tick) -> List<Packet> {
     @latest = Snapshot.of(@agent)
     @unconfirmed = Set.of(@agent.neighbors())
     @send_at = now
+  } else if @has_new_labels and @agent.links.version > @latest.links.version {
+    // Only the collector needs this, so it waits for the next report.
+    @latest = Snapshot.of(@agent)
   }
 
-  if @has_new_labels and @agent.links.version > @links.version { @links = Frozen.of(@agent.links) }
   @has_new_labels = false
   if now < @send_at { return [] }
 
   @send_at = now + retry_interval
-  var packets: List<Packet> = [:to_collector(@latest, @links)]
+  var packets: List<Packet> = [:to_collector(@latest)]
   for neighbor in @unconfirmed { packets.push(:to_agent(neighbor, :labels(@latest))) }
   packets
 }

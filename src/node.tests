@@ -23,7 +23,7 @@ test "labels are sent again until they're confirmed, and reports go on" {
   _lost = a.labels(0)
   expect a.tick(retry_interval - 1).is_empty()
   expect a.receive(b.reply(a.labels(retry_interval))) is none
-  expect a.tick(2 * retry_interval) is [:to_collector(_, _)]
+  expect a.tick(2 * retry_interval) is [:to_collector(_)]
 }
 
 test "news goes out at once, and a repeat isn't news" {

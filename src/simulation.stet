@@ -155,7 +155,7 @@ fn Simulation.deliver(edit self) {
     }
 
     match packet {
-      :to_collector(report, links) => @collector.receive(report, links, @now)
+      :to_collector(report) => @collector.receive(report, @now)
       :to_agent(to, message) => if edit @machines[to] is :running(node) {
         if node.receive(message) is some(reply) { @network.send(reply, @now) }
       }
