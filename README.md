@@ -40,7 +40,7 @@ An agent that has reported its wave has answered, even if it dies afterwards. Th
 
 A slow agent can't be told from a dead one. So whenever a plan has an unanswered agent, a line on standard error suggests a greater `--patience`.
 
-On one core, 10,000 services with four calls each took 7 s and 300 MB, and 25,000 took 32 s and 1.4 GB. Memory grows with the square of the services. Long paths are slowest: one ring of 8,000 took a minute.
+On one core, 10,000 services with four random calls each took 7 s and 330 MB, and 25,000 took 37 s and 1.9 GB. Memory grows with the square of the services. Long paths are slowest: one ring of 8,000 took a minute and a half.
 
 ## How it works
 1. Each agent passes labels forward to its callees and backward to its callers. It tracks which services have been named and which have been heard from, so it knows when there are no more (src/labels.stet).
