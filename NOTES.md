@@ -4,15 +4,18 @@
 None.
 
 ## Rules that must always hold
-1. Two services share a finished group exactly when each can reach the other through calls.
-2. Nobody is told to move a service before one that it calls. A group's wave comes after those of all the groups that it calls.
+1. Two services share a finished group exactly when each can reach the other through unbridged calls.
+2. Nobody is told to move a service before one that it calls, unless that call is bridged and the plan lists it as needed or incomplete. A group's wave comes after those of all the groups that it calls without a bridge.
 3. A result that depends on an unanswered agent is marked incomplete, and one that doesn't is still given.
-4. Every step of a sample cycle is a real call inside its group, and a finished group that has a cycle shows one.
-5. Lost, late or repeated messages and crashes can delay the plan, but never change it.
+4. Every step of a sample cycle is a real, unbridged call inside its group, and a finished group that has a cycle shows one.
+5. Lost, late or repeated messages and crashes can delay the plan, but never change it. That includes the waves in which a bridge is needed, and a finished group's suggestions.
 6. An agent is told only its own callers and callees, and learns the rest from their messages. Review is enough to stop a change that hands agents the whole diagram, so long as README.md says so.
-7. A line is either read as just the calls that it shows, or refused.
+7. A line is either read as just the calls or the bridges that it shows, or refused. A bridge never adds a service or a call.
 8. An agent that dies after it has reported its wave, and passed on all that the others need from it, changes nothing in the plan.
 9. Given enough patience, every group that has no wave names an unanswered agent that it's waiting for.
+10. Groups, waves, sample cycles and "waiting for" are just as if the bridged calls didn't exist.
+11. Pasting in all of a group's suggestions breaks it into groups of `--max-group` at most, and leaving out any one of them doesn't. They're worked out from the agents' reports alone.
+12. `--max-group` never changes the groups, the waves, the last line or the exit code.
 
 ## Other rules
 - Estates of up to 10,000 services are in scope, and the time and memory that README.md gives are good enough. A larger one isn't refused.
@@ -20,6 +23,9 @@ None.
 - A single service is a group. It has a cycle only if it calls itself.
 - Case matters in a name. Its letters and digits are Unicode's categories L and Nd, so `²` is refused. Its accents are Mn and Mc, and have to follow a letter, a digit or another accent. An invisible character is refused whatever its category.
 - A refusal gives the first bad line's number and one character at fault, with its code. An invisible one is given by its code alone, and a missing name has none.
+- A line with both arrows is refused like any other that doesn't read well, but an arrow in a comment doesn't count. Only once every line reads well is a `~>` line refused for naming no callee, a call to itself or a call that no `->` line gives. That refusal names the line's first such call, in place of a character.
+- Every bridge in the diagram is listed, in order of caller and then callee, even if neither agent answered. It's `not needed` if both are listed in one group, even an unfinished one.
+- Suggestions are in order of group number, caller and callee. The count in `too large` has commas, as the last line's do.
 - An accented letter is the same whether it's written as one character or two. Names are printed and sorted in Unicode's composed form, NFC.
 - Lines end with LF or CR LF. Any other line break inside a line, such as a lone CR, is refused, even in a comment.
 - A service that's only named as a callee has an agent too. A service may have several lines, and a repeated call counts once.
