@@ -10,9 +10,11 @@ pub type Name = Text where fault_in_name(it) is none
 
 pub type Diagram {
   pub readonly names: List<Name>,
-  // Both have a list for each service, in ascending order and without repeats.
+  // Both have a list for each service, in ascending order and without repeats. They leave out the
+  // bridged calls, so those join no groups and hold up no waves.
   pub readonly callees: List<List<Service>>,
   pub readonly callers: List<List<Service>>,
+  pub readonly bridges: List<(Service, Service)> = [],  // In order of caller, and then of callee.
 }
   claim @callees.size == @names.size and @callers.size == @names.size
   claim are_mirrored(@callees, @callers) and are_mirrored(@callers, @callees)
@@ -41,6 +43,7 @@ pub table Problem | message: Str {
   bad_end         | "a name can't end with"
   stray_hash      | "only a comment, after a space or a tab, can have"
   line_ending     | "lines have to end with LF or CR LF, not"
+  both_arrows     | "a line can't have both arrows, -> and ~>, but found"
 }
 
 pub fn Fault.message(self) -> Text {
@@ -50,16 +53,29 @@ pub fn Fault.message(self) -> Text {
   "{@problem.message} {shown}"
 }
 
-// One line of the text.
-data Entry { caller: Name, callees: List<Name> }
+// A ~> line that reads well, but doesn't name calls that can be bridged.
+pub data BadBridge { number: Int, fault: BridgeFault }
+pub type BridgeFault = no_callee | to_itself(Text) | no_such_call(caller: Text, callee: Text)
 
-// Reads lines such as "payments -> ledger, fraud # a comment". Names are kept in NFC, so that an
-// accent is the same whether it was written as one character or two.
+pub fn BridgeFault.message(self) -> Text {
+  match self {
+    :no_callee => "a bridge has to name a callee after ~>"
+    :to_itself(name) => "a call from {name} to itself can't be bridged"
+    :no_such_call(caller, callee) => "there's no call {caller} -> {callee} to bridge"
+  }
+}
+
+// One line of the text.
+data Entry { caller: Name, callees: List<Name>, is_bridge: Bool }
+
+// Reads lines such as "payments -> ledger, fraud # a comment" and "payments ~> fraud". Names are
+// kept in NFC, so that an accent is the same whether it was written as one character or two.
 pub fn parse(text: Str) -> Diagram {
-  var entries = List<Entry>()
+  var entries = List<Entry>(), bridge_lines = List<(Int, Entry)>()
   for index, line in unicode.nfc(text).lines() {
     found = parse_line(line) catch fault { fail BadLine { number: index + 1, fault } }
-    if found is some(entry) { entries.push(entry) }
+    entry = found else continue
+    if entry.is_bridge { bridge_lines.push((index + 1, entry)) } else { entries.push(entry) }
   }
 
   var names = entries.flat_map(entry => entry.callees + [entry.caller])
@@ -74,16 +90,58 @@ pub fn parse(text: Str) -> Diagram {
     }
   }
 
-  Diagram.of(names, calls)
-}
-
-// `names` are sorted, and `calls` are pairs of a caller and a callee.
-pub fn Diagram.of(take names: List<Name>, take calls: List<(Service, Service)>) -> Diagram {
-  claim result.names == old names
-  claim every caller, listed in result.callees {
-    every callee: Service { listed.has(callee) == (old calls).has((caller, callee)) }
+  calls.sort()
+  var bridges = List<(Service, Service)>()
+  for (number, entry) in bridge_lines {
+    bridges.append(bridged_calls(entry, names, calls) catch fault {
+      fail BadBridge { number, fault }
+    })
   }
 
+  Diagram.of(names, calls, bridges)
+}
+
+fn bridged_calls(
+  entry: Entry,
+  sorted_names: [Name],
+  sorted_calls: [(Service, Service)],
+) -> List<(Service, Service)> {
+  if entry.callees.is_empty() { fail BridgeFault.no_callee }
+  entry.callees.map(name => {
+    if name == entry.caller { fail BridgeFault.to_itself(name) }
+    if position(sorted_names, entry.caller) is some(caller)
+        and position(sorted_names, name) is some(callee)
+        and has_call(sorted_calls, (caller, callee)) {
+      return (caller, callee)
+    }
+
+    fail BridgeFault.no_such_call(entry.caller, name)
+  })
+}
+
+fn has_call(sorted_calls: [(Service, Service)], call: (Service, Service)) -> Bool {
+  sorted_calls.get(sorted_calls.partition_point(other => other < call)) == call
+}
+
+// `names` are sorted, `calls` are pairs of a caller and a callee, and `bridges` are some of those.
+pub fn Diagram.of(
+  take names: List<Name>,
+  take calls: List<(Service, Service)>,
+  take bridges: List<(Service, Service)> = [],
+) -> Diagram {
+  claim result.names == old names
+  claim every call: (Service, Service) { result.bridges.has(call) == (old bridges).has(call) }
+  claim every caller, listed in result.callees {
+    every callee: Service {
+      listed.has(callee)
+        == ((old calls).has((caller, callee)) and not (old bridges).has((caller, callee)))
+    }
+  }
+
+  bridges.sort()
+  bridges.dedup()
+  bridged = Set.of(bridges)
+  calls.retain(call => not bridged.has(call))
   calls.sort()
   calls.dedup()
   var callees = List.filled(names.size, List<Service>())
@@ -97,7 +155,7 @@ pub fn Diagram.of(take names: List<Name>, take calls: List<(Service, Service)>) 
     callers[callee].push(caller)
   }
 
-  Diagram { names, callees, callers }
+  Diagram { names, callees, callers, bridges }
 }
 
 pub fn Diagram.find(self, name: Str) -> Service? { position(@names, unicode.nfc(name)) }
@@ -125,13 +183,16 @@ fn inner_line_break(line: Str) -> Char? {
 }
 
 fn parse_entry(content: Str) -> Entry {
-  (before, after) = content.cut_text("->")
+  is_bridge = content.contains("~>")
+  if is_bridge and content.contains("->") { fail Fault { problem: :both_arrows, char: '~' } }
+
+  (before, after) = content.cut_text(if is_bridge { "~>" } else { "->" })
   caller = parse_name(before)
   if after is some(list) and not list.is_blank() {
-    return Entry { caller, callees: list.split(',').map(part => parse_name(part)) }
+    return Entry { caller, callees: list.split(',').map(part => parse_name(part)), is_bridge }
   }
 
-  Entry { caller, callees: [] }
+  Entry { caller, callees: [], is_bridge }
 }
 
 fn parse_name(part: Str) -> Name {

@@ -21,7 +21,7 @@ expect parse("b -> d").find("e") is none
 
 fn is_refused(text: Str, number: Int, problem: Problem, char: Char?) -> Bool {
   _ = parse(text) catch e {
-    return e == BadLine { number, fault: Fault { problem, char } }
+    return e is BadLine(line) and line == BadLine { number, fault: Fault { problem, char } }
   }
 
   false
@@ -155,4 +155,61 @@ test "the calls that are read are just those written, or else the text is refuse
 
 test "any text is read or refused, and never panics" (text: Text) {
   _ = parse(text) catch _ { return }
+}
+
+test "a bridge may come anywhere, and a repeat counts once" {
+  expect parse("b~>a # b -> a\na -> b, c # a ~> c\n a\t~> b ,b\r\nb -> a\nb ~> a") == Diagram {
+    names: ["a", "b", "c"],
+    callees: [[2], [], []],
+    callers: [[], [], [0]],
+    bridges: [(0, 1), (1, 0)],
+  }
+}
+
+expect parse("a -> \u{e9}\na ~> e\u{301}").bridges == [(0, 1)]
+
+test "a line with both arrows is refused" {
+  line = each("a -> b ~> c", "a ~> b -> c", "a ~>-> b", "a -> b, c~>")
+  expect is_refused("a -> b, c\n{line}", 2, :both_arrows, '~')
+}
+
+expect is_refused("a -> b\n~> b", 2, :missing_name, none)
+expect is_refused("a -> b\na ~> b,", 2, :missing_name, none)
+expect is_refused("a -> b\na ~> b#c", 2, :stray_hash, '#')
+expect is_refused("a -> b\na ~~> b", 2, :bad_character, '~')
+expect is_refused("a -> b\na ~> b ~> c", 2, :bad_character, '~')
+
+test "a line that doesn't read well is refused before an earlier bridge is" {
+  bridge = each("a ~>", "a ~> a", "a ~> b")
+  expect is_refused("{bridge}\nb;", 2, :bad_character, ';')
+}
+
+test "a bridge takes out just its own call, or else the first bad one is refused" (
+  calls: List<Call>,
+  picks: List<u8>,
+  strays: [Call?; 2],
+) {
+  known = if calls.is_empty() {
+    List<Call>()
+  } else {
+    picks.map(pick => calls[Int(pick) % calls.size])
+  }
+
+  bridges = known + strays.filter_map(stray => stray)
+  expected = diagram_of(calls.filter(call => not bridges.has(call)))
+  lines = bridges.map(call => "s{call.from} ~> s{call.to}")
+    + calls.map(call => "s{call.from} -> s{call.to}")
+    + expected.names.map(name => "{name}")
+  text = lines.join("\n")
+  if bridges.find_where(call => call.from == call.to or not calls.has(call)) is some(at) {
+    _ = parse(text) catch e {
+      expect e is BadBridge(line) and line.number == at + 1
+      return
+    }
+
+    panic("it wasn't refused")
+  }
+
+  pairs = Set.of(bridges.map(call => (Service(call.from), Service(call.to))))
+  expect parse(text) == Diagram { ..expected, bridges: pairs.keys().sorted() }
 }

@@ -41,7 +41,10 @@ fn read_diagram(file: cli.File?) -> Diagram {
   bytes = io.reader_or_stdin(file?.path()).read_all() catch e { fail Failure.bad_input("{e}") }
   text = bytes.utf8() else fail Failure.bad_input("the input isn't UTF-8")
   diagram.parse(text) catch e {
-    fail Failure.bad_input("line {e.number}: {e.fault.message()}")
+    fail Failure.bad_input(match e {
+      diagram.BadLine(line) => "line {line.number}: {line.fault.message()}"
+      diagram.BadBridge(line) => "line {line.number}: {line.fault.message()}"
+    })
   }
 }
 

@@ -387,3 +387,21 @@ test "all that's printed for a larger diagram matches the reference" (
   silent = List.filled_by(silent_count, _ => Size(rng.below(size)))
   expect_reference_output(Bank { names, calls, silent }, seed)
 }
+
+test "a bridge for anything but a call between two services is refused" with scenarios {
+  with_tool(() => {
+    (input, message) = each(
+      ("a -> b\nb -> c\nb ~> a\nc -> a\n", "line 3: there's no call b -> a to bridge"),
+      ("a -> b\na ~> b, c, a\n", "line 2: there's no call a -> c to bridge"),
+      ("c ~> b\na -> b\na ~>\n", "line 1: there's no call c -> b to bridge"),
+      ("a -> a\n\na ~> a\n", "line 3: a call from a to itself can't be bridged"),
+      ("a -> b\na ~> # b\n", "line 2: a bridge has to name a callee after ~>"),
+      (
+        "a -> b ~> c\n",
+        "line 1: a line can't have both arrows, -> and ~>, but found \"~\" (U+007E)",
+      ),
+    )
+
+    expect run_command("", input: input) == refusal(message)
+  })
+}

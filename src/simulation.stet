@@ -63,7 +63,7 @@ pub fn run(truth: Diagram, scenario: Scenario) -> Outcome {
   claim before Network.send(_, packet, _) { packet.is_local(truth) }
   claim before Node.receive(node, message) { are_linked(truth, message.sender(), node.service()) }
 
-  // This is the only use of the true calls: each agent is told those of its own service.
+  // This is the only use of the true calls: each agent is told its own service's unbridged ones.
   machines = List.filled_by(truth.names.size, service => {
     Machine.running(Node(Agent(service, truth.callers[service], truth.callees[service])))
   })

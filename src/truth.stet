@@ -4,6 +4,7 @@ import ./diagram { Diagram }
 
 part proofs/truth
 
+// A bridged call doesn't count, here or in any of the terms that are built on this one.
 pub spec fn calls(truth: Diagram, caller: Int, callee: Int) -> Bool {
   0 <= caller < truth.callees.size and any listed in truth.callees[caller] { listed == callee }
 }
