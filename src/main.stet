@@ -4,6 +4,7 @@
 import cli
 import io
 import system
+import ./bridges
 import ./diagram { Diagram }
 import ./network { Faults, Percent, Ticks }
 import ./printout
@@ -69,7 +70,8 @@ fn scenario(options: Options, truth: Diagram) -> Scenario {
 fn run(options: Options) -> u8 {
   truth = read_diagram(options.file)
   outcome = simulation.run(truth, scenario(options, truth))
-  text = printout.plan_text(outcome.plan, truth.names)
+  bridged = bridges.assess(outcome.plan, truth.bridges)
+  text = printout.plan_text(outcome.plan, truth.names, bridged)
   io.with_stdout(printer => printer(text)) catch e {
     fail Failure.write_failed("the output was cut short: {e.text()}")
   }

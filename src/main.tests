@@ -355,12 +355,15 @@ const awkward_names: List<Text> = ["s2", "é", "s10", "S2", "s", "a-b+", "Wave"]
 
 test "all that's printed for a small diagram matches the reference" (
   calls: List<Call>,
+  bridged: [Call?; 5],
   quiet: [Small?; 3],
   seed: u16,
 ) with scenarios {
+  extra = bridged.filter_map(slot => slot.map(call => (Size(call.from), Size(call.to))))
   small = Bank {
     names: awkward_names,
-    calls: calls.map(call => (Size(call.from), Size(call.to))),
+    calls: calls.map(call => (Size(call.from), Size(call.to))) + extra,
+    bridges: extra.filter(((from, to)) => from != to),
     silent: quiet.filter_map(service => service.map(number => Size(number))),
   }
 
@@ -374,6 +377,7 @@ type Few = Int where 0 <= it <= 3
 test "all that's printed for a larger diagram matches the reference" (
   size: ServiceCount,
   silent_count: Few,
+  bridged_tenths: Few,
   seed: u16,
 ) with scenarios {
   // Most calls go a little way down, which gives many waves and groups of all sizes.
@@ -385,7 +389,8 @@ test "all that's printed for a larger diagram matches the reference" (
 
   names = List.filled_by(size, service => "s{service}")
   silent = List.filled_by(silent_count, _ => Size(rng.below(size)))
-  expect_reference_output(Bank { names, calls, silent }, seed)
+  bridged = calls.filter(((from, to)) => from != to and rng.below(10) < bridged_tenths)
+  expect_reference_output(Bank { names, calls, bridges: bridged, silent }, seed)
 }
 
 test "a bridge for anything but a call between two services is refused" with scenarios {
@@ -403,5 +408,57 @@ test "a bridge for anything but a call between two services is refused" with sce
     )
 
     expect run_command("", input: input) == refusal(message)
+  })
+}
+
+test "each bridge is listed once, with when it's needed" with scenarios {
+  with_tool(() => {
+    input = """
+      x~>y # before its call
+      x -> y
+      y -> x
+      y ~> x
+      a -> b, c, d
+      b -> c
+      c -> a, d
+      a ~> d, c
+      x ~> y
+
+      """
+    result = run_command("", input: input)
+    expect result.exit_code == 0 and result.stdout == """
+      Wave 1
+        Group 1: d
+        Group 2: x
+        Group 3: y
+      Wave 2
+        Group 4: a, b, c
+          cycle: a -> b -> c -> a
+      Bridges
+        a ~> c: not needed
+        a ~> d: not needed
+        x ~> y: needed in wave 1
+        y ~> x: needed in wave 1
+      Complete: 6 services in 4 groups and 2 waves.
+
+      """
+  })
+}
+
+test "an unanswered agent holds nothing up through a bridge" with scenarios {
+  with_tool(() => {
+    result = run_command("--silent old", input: "a -> b\nb -> a, old\nweb -> a\nb ~> old\n")
+    expect result.exit_code == 1 and result.stdout == """
+      Wave 1
+        Group 1: a, b
+          cycle: a -> b -> a
+      Wave 2
+        Group 2: web
+      Bridges
+        b ~> old: incomplete
+      Unanswered: old
+      Incomplete: 3 of 4 services placed in a wave.
+
+      """
   })
 }

@@ -1,4 +1,5 @@
 // Words a run's outcome for people.
+import ./bridges { Bridge, Need }
 import ./diagram { Service }
 import ./plan { Group, Plan }
 import ./simulation { Outcome }
@@ -6,7 +7,7 @@ import ./simulation { Outcome }
 pub const patience_hint =
   "An unanswered agent may only be slow. If it's running, try a greater --patience."
 
-pub fn plan_text(found: Plan, names: [Text]) -> Text {
+pub fn plan_text(found: Plan, names: [Text], bridged: [Bridge]) -> Text {
   var text = "", last_heading = ""
   for index, group in found.groups {
     heading = if group.wave is some(wave) { "Wave {wave}" } else { "Incomplete: no wave yet" }
@@ -16,6 +17,7 @@ pub fn plan_text(found: Plan, names: [Text]) -> Text {
     for line in details(group, names) { text.add("    {line}\n") }
   }
 
+  text.add(section("Bridges", bridged.map(bridge => bridge_line(bridge, names))))
   if not found.unanswered.is_empty() {
     text.add("Unanswered: {join(found.unanswered, names, ", ")}\n")
   }
@@ -51,6 +53,23 @@ fn details(group: Group, names: [Text]) -> List<Text> {
   )
 
   lines
+}
+
+fn section(heading: Str, lines: [Text]) -> Text {
+  if lines.is_empty() { "" } else { "{heading}\n  {lines.join("\n  ")}\n" }
+}
+
+fn bridge_line(bridge: Bridge, names: [Text]) -> Text {
+  "{names[bridge.caller]} ~> {names[bridge.callee]}: {need_text(bridge.need)}"
+}
+
+fn need_text(need: Need) -> Text {
+  match need {
+    :not_needed => "not needed"
+    :incomplete => "incomplete"
+    :needed(from, to) if from == to => "needed in wave {from}"
+    :needed(from, to) => "needed from wave {from} to wave {to}"
+  }
 }
 
 fn verdict(found: Plan, service_count: Int) -> Text {

@@ -1,6 +1,6 @@
 test "if every agent answered but time ran out, it says so" {
   group = Group { members: [0], is_finished: false, wave: none, cycle: none, waiting_for: [] }
-  expect plan_text(Plan { groups: [group], unanswered: [] }, ["a"]) == """
+  expect plan_text(Plan { groups: [group], unanswered: [] }, ["a"], bridged: []) == """
     Incomplete: no wave yet
       Group 1: a
         members: incomplete, there may be more

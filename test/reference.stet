@@ -2,11 +2,18 @@
 // with the program, and unlike src/model.tests it's quick enough for thousands of services.
 
 // Services are numbered by their place in `names`, which needn't be sorted.
-pub data Bank { names: List<Text>, calls: List<(Size, Size)>, silent: List<Size> = [] }
+pub data Bank {
+  names: List<Text>,
+  calls: List<(Size, Size)>,
+  bridges: List<(Size, Size)> = [],  // Each is one of the calls, between different services.
+  silent: List<Size> = [],
+}
 
-// The input for the program, with a line for each service and one for each call.
+// The input for the program, with a line for each bridge, each call and each service.
 pub fn Bank.text(self) -> Text {
-  lines = @calls.map(((from, to)) => "{@names[from]} -> {@names[to]}") + @names
+  lines = @bridges.map(((from, to)) => "{@names[from]} ~> {@names[to]}")
+    + @calls.map(((from, to)) => "{@names[from]} -> {@names[to]}")
+    + @names
   lines.join("\n")
 }
 
@@ -39,7 +46,7 @@ pub fn Bank.expected_output(self) -> Text {
     }
   }
 
-  (lines + @last_lines(groups)).join("\n") + "\n"
+  (lines + @bridge_lines(groups) + @last_lines(groups)).join("\n") + "\n"
 }
 
 data Group {
@@ -51,9 +58,11 @@ data Group {
   wave: Int? = none,
 }
 
+fn Bank.unbridged(self) -> List<(Size, Size)> { Set.of(@calls).difference(Set.of(@bridges)).keys() }
+
 fn Bank.groups(self) -> List<Group> {
   var callees = List.filled(@names.size, List<Size>()), callers = copy callees
-  for (from, to) in @calls {
+  for (from, to) in @unbridged() {
     callees[from].push(to)
     callers[to].push(from)
   }
@@ -113,6 +122,30 @@ fn Bank.cycle(self, first: Size, members: Set<Size>, callees: [List<Size>]) -> L
   }
 }
 
+fn Bank.bridge_lines(self, groups: [Group]) -> List<Text> {
+  var lines = List<Text>()
+  for (from, to) in @calls_by_name(Set.of(@bridges).keys()) {
+    if lines.is_empty() { lines.push("Bridges") }
+    lines.push("  {@names[from]} ~> {@names[to]}: {bridge_words(groups, from, to)}")
+  }
+
+  lines
+}
+
+fn bridge_words(groups: [Group], from: Size, to: Size) -> Text {
+  if groups.any(group => group.members.has(from) and group.members.has(to)) { return "not needed" }
+  match (wave_of(groups, from), wave_of(groups, to)) {
+    (some(first), some(last)) if last < first => "not needed"
+    (some(first), some(last)) if last == first => "needed in wave {first}"
+    (some(first), some(last)) => "needed from wave {first} to wave {last}"
+    else => "incomplete"
+  }
+}
+
+fn wave_of(groups: [Group], service: Size) -> Int? {
+  groups.first_where(group => group.members.has(service))?.wave
+}
+
 fn Bank.last_lines(self, groups: [Group]) -> List<Text> {
   services = @names.size.with_noun("service", "services")
   if @silent.is_empty() {
@@ -129,6 +162,10 @@ fn Bank.last_lines(self, groups: [Group]) -> List<Text> {
 
 fn Bank.by_name(self, services: [Size]) -> List<Size> {
   services.sorted_by(service => @names[service][..])
+}
+
+fn Bank.calls_by_name(self, calls: [(Size, Size)]) -> List<(Size, Size)> {
+  calls.sorted_by(((from, to)) => (@names[from][..], @names[to][..]))
 }
 
 fn Bank.sorted_names(self, services: [Size]) -> List<Text> {

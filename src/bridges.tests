@@ -1,0 +1,35 @@
+import ./plan { Group }
+
+fn listed(take members: List<Service>, wave: Int?) -> Group {
+  Group { members, is_finished: wave is not none, wave, cycle: none, waiting_for: [] }
+}
+
+fn need_of(caller: Service, callee: Service) -> Need {
+  found = Plan {
+    groups: [
+      listed([0, 1], 1),
+      listed([2], 1),
+      listed([3], 2),
+      listed([4, 5], none),
+      listed([6], none),
+    ],
+    unanswered: [7, 8],
+  }
+
+  assess(found, [(caller, callee)])[0].need
+}
+
+expect need_of(0, 1) == :not_needed
+expect need_of(4, 5) == :not_needed
+expect need_of(3, 0) == :not_needed
+expect need_of(0, 3) == :needed(1, 2)
+
+// Groups in one wave may move in any order, whichever is listed first.
+expect need_of(0, 2) == :needed(1, 1)
+expect need_of(2, 0) == :needed(1, 1)
+
+test "a bridge between groups is incomplete if either end is unanswered or has no wave" {
+  unplaced = Service(each(4, 7))
+  other = Service(each(0, 6, 8))
+  expect need_of(unplaced, other) == :incomplete and need_of(other, unplaced) == :incomplete
+}
