@@ -7,6 +7,7 @@ import system
 import ./bridges
 import ./diagram { Diagram }
 import ./network { Faults, Percent, Ticks }
+import ./plan { GroupLimit }
 import ./printout
 import ./simulation { Scenario }
 
@@ -22,6 +23,7 @@ data Options {
   silent: List<Text>,       // an agent that never answers
   stop: List<(Text, u32)>,  // an agent that dies for good at that tick
   patience: Ticks = 200,    // give up after this long without progress
+  max_group: GroupLimit?,   // the most services that can move together
 }
 
 Options is cli.Cli {
@@ -32,7 +34,8 @@ Options is cli.Cli {
   crashes as "--crashes PERCENT",
   silent as "--silent NAME",
   stop as "--stop NAME TICK",
-  patience as "--patience TICKS"
+  patience as "--patience TICKS",
+  max_group as "--max-group N"
 }
 
 // The ways that a run can fail. Each one holds the message for the user.
@@ -71,7 +74,7 @@ fn run(options: Options) -> u8 {
   truth = read_diagram(options.file)
   outcome = simulation.run(truth, scenario(options, truth))
   bridged = bridges.assess(outcome.plan, truth.bridges)
-  text = printout.plan_text(outcome.plan, truth.names, bridged)
+  text = printout.plan_text(outcome.plan, truth.names, bridged, options.max_group)
   io.with_stdout(printer => printer(text)) catch e {
     fail Failure.write_failed("the output was cut short: {e.text()}")
   }

@@ -462,3 +462,21 @@ test "an unanswered agent holds nothing up through a bridge" with scenarios {
       """
   })
 }
+
+test "--max-group has to be a whole number, and at least 1" with scenarios {
+  with_tool(() => {
+    result =
+      run_command("--max-group {each("0", "-1", "1.5", "1e3", "two", "")}", input: "a -> b\n")
+    expect result.exit_code == 2 and result.stdout == "" and result.stderr.contains("--max-group")
+  })
+}
+
+test "just the groups with more members than --max-group are too large" with scenarios {
+  with_tool(() => {
+    expect run_command("bank --max-group {each(3, Int.max_value())}").stdout == bank_plan
+
+    result = run_command("bank --max-group 2")
+    expect result.exit_code == 0 and result.stdout.count("too large") == 1
+    expect result.stdout.contains("-> cards\n    too large: 3 services\n  Group 7")
+  })
+}

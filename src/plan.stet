@@ -23,6 +23,11 @@ pub data Group {
   waiting_for: List<Service>,  // The unanswered agents that its members or its wave depend on.
 }
 
+// The most services that can move together.
+pub type GroupLimit = Int where it >= 1, "expected at least 1 service"
+
+pub fn Group.is_too_large(self, limit: GroupLimit) -> Bool { @members.size > limit }
+
 pub spec fn Plan.is_true(self, truth: Diagram) -> Bool {
   every group in @groups {
     group.is_true(truth) and every silent in @unanswered { not group.relies_on(truth, silent) }

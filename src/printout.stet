@@ -1,13 +1,13 @@
 // Words a run's outcome for people.
 import ./bridges { Bridge, Need }
 import ./diagram { Service }
-import ./plan { Group, Plan }
+import ./plan { Group, GroupLimit, Plan }
 import ./simulation { Outcome }
 
 pub const patience_hint =
   "An unanswered agent may only be slow. If it's running, try a greater --patience."
 
-pub fn plan_text(found: Plan, names: [Text], bridged: [Bridge]) -> Text {
+pub fn plan_text(found: Plan, names: [Text], bridged: [Bridge], max_group: GroupLimit?) -> Text {
   var text = "", last_heading = ""
   for index, group in found.groups {
     heading = if group.wave is some(wave) { "Wave {wave}" } else { "Incomplete: no wave yet" }
@@ -15,6 +15,9 @@ pub fn plan_text(found: Plan, names: [Text], bridged: [Bridge]) -> Text {
     last_heading = heading
     text.add("  Group {index + 1}: {join(group.members, names, ", ")}\n")
     for line in details(group, names) { text.add("    {line}\n") }
+    if max_group is some(limit) and group.is_too_large(limit) {
+      text.add("    too large: {group.members.size.with_commas()} services\n")
+    }
   }
 
   text.add(section("Bridges", bridged.map(bridge => bridge_line(bridge, names))))
