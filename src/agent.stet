@@ -9,10 +9,11 @@ import ./truth {
 
 pub type Agent { pub readonly knowledge: Knowledge, pub readonly links: Frozen<Links> }
 
-// Whom an agent can learn from. Its reports share this, to show what it's still waiting for.
+// Whom an agent can learn from. Its reports share this, to show its calls and what it's waiting
+// for.
 pub type Links {
   callers: BitSet,
-  callees: BitSet,
+  pub readonly callees: BitSet,
   unsettled: BitSet,  // The callees that aren't yet known to be in this group or to have a wave.
   pub readonly version: Int = 0,  // Grows whenever a call is settled.
 }

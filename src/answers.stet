@@ -40,10 +40,12 @@ fn Answers.new(take reports: List<Frozen<Snapshot>?>) -> Answers {
   Answers { reports, unanswered, with_group, with_wave }
 }
 
-fn Answers.knowledge(self, service: Service) -> read Knowledge {
+fn Answers.report(self, service: Service) -> read Frozen<Snapshot> {
   some(report) = @reports[service] else panic("only an agent that answered is in a group")
-  report.knowledge
+  report
 }
+
+fn Answers.knowledge(self, service: Service) -> read Knowledge { @report(service).knowledge }
 
 // The first of the services that an agent knows to be in its group.
 fn Answers.leader(self, service: Service) -> Service {
@@ -268,7 +270,20 @@ fn Answers.group(self, members: [Service]) -> Group {
     wave: if has_wave { first.wave() } else { none },
     cycle: kept_if_among(@cycle_from(members[0]), members),
     waiting_for: @waiting_for(members, is_finished),
+    inner_calls: @calls_among(members),
   }
+}
+
+fn Answers.calls_among(self, members: [Service]) -> List<(Service, Service)> {
+  inside = BitSet.of(members)
+  var found = List<(Service, Service)>()
+  for caller in members {
+    for callee in @report(caller).links.callees.list() {
+      if callee != caller and inside.has(callee) { found.push((caller, callee)) }
+    }
+  }
+
+  found
 }
 
 // An unfinished group may be listed in several parts, and the walk from one can end in another.

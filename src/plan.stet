@@ -19,8 +19,9 @@ pub data Group {
   members: List<Service>,
   is_finished: Bool,  // If it isn't, these belong together, but there may be more.
   wave: Int?,
-  cycle: List<Service>?,       // Each calls the next, and the last calls the first.
+  cycle: List<Service>?,  // Each calls the next, and the last calls the first.
   waiting_for: List<Service>,  // The unanswered agents that its members or its wave depend on.
+  inner_calls: List<(Service, Service)> = [],  // Between different members, by caller and callee.
 }
 
 // The most services that can move together.

@@ -16,12 +16,30 @@ fn sample(members: [Service]) -> List<Service>? {
   if members.size == 2 { members } else { none }
 }
 
+fn both_ways(members: [Service]) -> List<(Service, Service)> {
+  if members is [a, b] { [(a, b), (b, a)] } else { [] }
+}
+
 fn placed(take members: List<Service>, wave: Int) -> Group {
-  Group { members, is_finished: true, wave, cycle: sample(members), waiting_for: [] }
+  Group {
+    members,
+    is_finished: true,
+    wave,
+    cycle: sample(members),
+    waiting_for: [],
+    inner_calls: both_ways(members),
+  }
 }
 
 fn waiting(take members: List<Service>, is_finished: Bool, take causes: List<Service>) -> Group {
-  Group { members, is_finished, wave: none, cycle: sample(members), waiting_for: causes }
+  Group {
+    members,
+    is_finished,
+    wave: none,
+    cycle: sample(members),
+    waiting_for: causes,
+    inner_calls: both_ways(members),
+  }
 }
 
 expect Plan([]).is_complete()
@@ -103,3 +121,9 @@ expect first_cycle("a -> c\nc -> b\nb -> a") == [0, 2, 1]
 
 // The walk from a enters a cycle that doesn't lead back to it.
 expect first_cycle("a -> b\nb -> c\nc -> b, d\nd -> a") == [1, 2]
+
+test "a group's inner calls are the unbridged ones between different members" {
+  plan = Plan(reports_of("c -> b, a, d\nb -> b, c\na -> b, c\ne -> a\na ~> c"))
+  expect plan.groups.map(group => group.inner_calls.size) == [0, 4, 0]
+  expect plan.groups[1].inner_calls == [(0, 1), (1, 2), (2, 0), (2, 1)]
+}
