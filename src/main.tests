@@ -357,6 +357,7 @@ test "all that's printed for a small diagram matches the reference" (
   calls: List<Call>,
   bridged: [Call?; 5],
   quiet: [Small?; 3],
+  max_others: Few?,
   seed: u16,
 ) with scenarios {
   extra = bridged.filter_map(slot => slot.map(call => (Size(call.from), Size(call.to))))
@@ -365,6 +366,7 @@ test "all that's printed for a small diagram matches the reference" (
     calls: calls.map(call => (Size(call.from), Size(call.to))) + extra,
     bridges: extra.filter(((from, to)) => from != to),
     silent: quiet.filter_map(service => service.map(number => Size(number))),
+    max_group: max_others.map(count => count + 1),
   }
 
   expect_reference_output(small, seed)
@@ -378,6 +380,7 @@ test "all that's printed for a larger diagram matches the reference" (
   size: ServiceCount,
   silent_count: Few,
   bridged_tenths: Few,
+  max_others: Small?,
   seed: u16,
 ) with scenarios {
   // Most calls go a little way down, which gives many waves and groups of all sizes.
@@ -390,7 +393,8 @@ test "all that's printed for a larger diagram matches the reference" (
   names = List.filled_by(size, service => "s{service}")
   silent = List.filled_by(silent_count, _ => Size(rng.below(size)))
   bridged = calls.filter(((from, to)) => from != to and rng.below(10) < bridged_tenths)
-  expect_reference_output(Bank { names, calls, bridges: bridged, silent }, seed)
+  max_group = max_others.map(count => count + 1)
+  expect_reference_output(Bank { names, calls, bridges: bridged, silent, max_group }, seed)
 }
 
 test "a bridge for anything but a call between two services is refused" with scenarios {
@@ -478,5 +482,138 @@ test "just the groups with more members than --max-group are too large" with sce
     result = run_command("bank --max-group 2")
     expect result.exit_code == 0 and result.stdout.count("too large") == 1
     expect result.stdout.contains("-> cards\n    too large: 3 services\n  Group 7")
+  })
+}
+
+test "a group that's too large gets suggestions" with scenarios {
+  with_tool(() => {
+    result = run_command("bank --max-group 2")
+    expect result.exit_code == 0 and result.stdout == """
+      Wave 1
+        Group 1: archive
+          cycle: archive -> archive
+        Group 2: audit
+        Group 3: customers
+      Wave 2
+        Group 4: accounts, ledger
+          cycle: accounts -> ledger -> accounts
+        Group 5: login
+      Wave 3
+        Group 6: cards, fraud, payments
+          cycle: cards -> payments -> fraud -> cards
+          too large: 3 services
+        Group 7: statements
+      Wave 4
+        Group 8: mobile
+        Group 9: web
+      Suggested bridges
+        payments ~> fraud # group 6
+      Complete: 12 services in 9 groups and 4 waves.
+
+      """
+  })
+}
+
+test "a suggestion can be pasted into the diagram" with scenarios {
+  with_tool(() => {
+    input = "{bank.utf8_lossy()}  payments ~> fraud # group 6\n"
+    result = run_command("--max-group 2", input: input)
+    expect result.exit_code == 0 and result.stdout == """
+      Wave 1
+        Group 1: archive
+          cycle: archive -> archive
+        Group 2: audit
+        Group 3: customers
+      Wave 2
+        Group 4: accounts, ledger
+          cycle: accounts -> ledger -> accounts
+        Group 5: login
+      Wave 3
+        Group 6: payments
+        Group 7: statements
+      Wave 4
+        Group 8: cards
+        Group 9: web
+      Wave 5
+        Group 10: fraud
+        Group 11: mobile
+      Bridges
+        payments ~> fraud: needed from wave 3 to wave 5
+      Complete: 12 services in 11 groups and 5 waves.
+
+      """
+  })
+}
+
+test "a load counts only the unbridged calls from other members" with scenarios {
+  with_tool(() => {
+    input = """
+      a -> b, hub
+      b -> a, hub
+      c -> a, hub
+      hub -> c, web
+      web -> a, b, c, hub, web
+      x -> web
+      hub ~> c
+
+      """
+    result = run_command("--max-group 2", input: input)
+    expect result.exit_code == 0 and result.stdout == """
+      Wave 1
+        Group 1: a, b, c, hub, web
+          cycle: a -> b -> a
+          too large: 5 services
+      Wave 2
+        Group 2: x
+      Bridges
+        hub ~> c: not needed
+      Suggested bridges
+        hub ~> web # group 1
+      Complete: 6 services in 2 groups and 2 waves.
+
+      """
+  })
+}
+
+test "a finished group gets suggestions even with no wave, and no other does" with scenarios {
+  with_tool(() => {
+    input = """
+      a -> b, c
+      b -> c
+      c -> a, old
+      a ~> c
+      p -> q
+      q -> p, old
+      old -> p
+      y -> z
+      z -> y, z
+
+      """
+    result = run_command("--silent old --max-group 1", input: input)
+    expect result.exit_code == 1 and result.stdout == """
+      Wave 1
+        Group 1: y, z
+          cycle: y -> z -> y
+          too large: 2 services
+      Incomplete: no wave yet
+        Group 2: a, b, c
+          cycle: a -> b -> c -> a
+          members: finished
+          waiting for: old
+          too large: 3 services
+        Group 3: p, q
+          cycle: p -> q -> p
+          members: incomplete, there may be more
+          waiting for: old
+          too large: 2 services
+      Bridges
+        a ~> c: not needed
+      Suggested bridges
+        z ~> y # group 1
+        c ~> a # group 2
+      Unanswered: old
+      Incomplete: 2 of 8 services placed in a wave.
+
+      """
   })
 }

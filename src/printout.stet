@@ -3,6 +3,7 @@ import ./bridges { Bridge, Need }
 import ./diagram { Service }
 import ./plan { Group, GroupLimit, Plan }
 import ./simulation { Outcome }
+import ./suggestions
 
 pub const patience_hint =
   "An unanswered agent may only be slow. If it's running, try a greater --patience."
@@ -21,6 +22,10 @@ pub fn plan_text(found: Plan, names: [Text], bridged: [Bridge], max_group: Group
   }
 
   text.add(section("Bridges", bridged.map(bridge => bridge_line(bridge, names))))
+  if max_group is some(limit) {
+    text.add(section("Suggested bridges", suggestion_lines(found, names, limit)))
+  }
+
   if not found.unanswered.is_empty() {
     text.add("Unanswered: {join(found.unanswered, names, ", ")}\n")
   }
@@ -73,6 +78,18 @@ fn need_text(need: Need) -> Text {
     :needed(from, to) if from == to => "needed in wave {from}"
     :needed(from, to) => "needed from wave {from} to wave {to}"
   }
+}
+
+// Each can be pasted into the diagram.
+fn suggestion_lines(found: Plan, names: [Text], limit: GroupLimit) -> List<Text> {
+  var lines = List<Text>()
+  for index, group in found.groups {
+    for (caller, callee) in suggestions.for_group(group, limit) {
+      lines.push("{names[caller]} ~> {names[callee]} # group {index + 1}")
+    }
+  }
+
+  lines
 }
 
 fn verdict(found: Plan, service_count: Int) -> Text {

@@ -7,6 +7,7 @@ pub data Bank {
   calls: List<(Size, Size)>,
   bridges: List<(Size, Size)> = [],  // Each is one of the calls, between different services.
   silent: List<Size> = [],
+  max_group: Int? = none,
 }
 
 // The input for the program, with a line for each bridge, each call and each service.
@@ -18,7 +19,8 @@ pub fn Bank.text(self) -> Text {
 }
 
 pub fn Bank.options(self) -> List<Text> {
-  @silent.flat_map(service => ["--silent", @names[service]])
+  limit: List<Text> = if @max_group is some(most) { ["--max-group", "{most}"] } else { [] }
+  limit + @silent.flat_map(service => ["--silent", @names[service]])
 }
 
 pub fn Bank.exit_code(self) -> Int {
@@ -28,7 +30,7 @@ pub fn Bank.exit_code(self) -> Int {
 // The whole of standard output, given enough patience.
 pub fn Bank.expected_output(self) -> Text {
   groups = @groups()
-  var lines = List<Text>()
+  var lines = List<Text>(), suggested = List<Text>()
   for index, group in groups {
     if index == 0 or groups[index - 1].wave != group.wave {
       lines.push(if group.wave is some(wave) { "Wave {wave}" } else { "Incomplete: no wave yet" })
@@ -44,9 +46,18 @@ pub fn Bank.expected_output(self) -> Text {
       lines.push("    members: {state}")
       lines.push("    waiting for: {@listed(group.causes)}")
     }
+
+    if @max_group is some(most) and group.members.size > most {
+      lines.push("    too large: {group.members.size.with_noun("service", "services")}")
+      if group.is_in_doubt { continue }
+      for (from, to) in @suggestions(Set.of(group.members), most) {
+        if suggested.is_empty() { suggested.push("Suggested bridges") }
+        suggested.push("  {@names[from]} ~> {@names[to]} # group {index + 1}")
+      }
+    }
   }
 
-  (lines + @bridge_lines(groups) + @last_lines(groups)).join("\n") + "\n"
+  (lines + @bridge_lines(groups) + suggested + @last_lines(groups)).join("\n") + "\n"
 }
 
 data Group {
@@ -144,6 +155,25 @@ fn bridge_words(groups: [Group], from: Size, to: Size) -> Text {
 
 fn wave_of(groups: [Group], service: Size) -> Int? {
   groups.first_where(group => group.members.has(service))?.wave
+}
+
+// Tries each call, and takes it back if a search then finds too large a group.
+fn Bank.suggestions(self, members: Set<Size>, most: Int) -> List<(Size, Size)> {
+  inside = @unbridged().filter(((from, to)) => from != to and members.has(from) and members.has(to))
+  loads = List.filled_by(@names.size, service => inside.count(((_, to)) => to == service))
+  var callees = List.filled(@names.size, List<Size>()), callers = copy callees
+  var taken_back = List<(Size, Size)>()
+  for (from, to) in @calls_by_name(inside).sorted_by(call => loads[call.0] - loads[call.1]) {
+    callees[from].push(to)
+    callers[to].push(from)
+    if @search(from, callees).intersection(@search(from, callers)).size > most {
+      _ = callees[from].pop()
+      _ = callers[to].pop()
+      taken_back.push((from, to))
+    }
+  }
+
+  @calls_by_name(taken_back)
 }
 
 fn Bank.last_lines(self, groups: [Group]) -> List<Text> {
