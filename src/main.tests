@@ -617,3 +617,20 @@ test "a finished group gets suggestions even with no wave, and no other does" wi
       """
   })
 }
+
+test "--max-group only adds lines, even to a plan that's cut short" (
+  calls: List<Call>,
+  max_others: Few,
+  patience: ShortWait,
+  seed: u16,
+) with scenarios {
+  input = Bank { names: awkward_names, calls: calls.map(call => (Size(call.from), Size(call.to))) }
+  faults = "--seed {seed} --loss 50 --patience {patience}"
+  with_tool(() => {
+    plain = run_command(faults, input: input.text())
+    limited = run_command("{faults} --max-group {max_others + 1}", input: input.text())
+    additions = ["too large: ", "Suggested bridges", " # group "]
+    rest = limited.stdout.lines().filter(line => not additions.any(words => line.contains(words)))
+    expect plain == CommandResult { ..limited, stdout: "{rest.join("\n")}\n" }
+  })
+}

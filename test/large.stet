@@ -1,8 +1,8 @@
 // Runs large diagrams of awkward shapes through the built program, with its usual faults, and
 // compares all that it prints with the reference.
 import error
-import exec
 import random
+import ./program { output_for }
 import ./reference { Bank }
 
 fn numbered(size: Int, take calls: List<(Int, Int)>) -> Bank {
@@ -43,15 +43,14 @@ fn tangle() -> Bank {
   numbered(3000, List.filled_by(4500, _ => (Int(rng.below(3000)), Int(rng.below(3000)))))
 }
 
+fn bridged_tangle() -> Bank {
+  bank = tangle()
+  Bank { ..bank, bridges: bank.calls.filter(((from, to)) => from != to and from % 30 == 0) }
+}
+
 // `last_line` is worked out by hand, as a check on the reference.
 fn check(shape: Str, bank: Bank, last_line: Str? = none) {
-  program = Env.get("PROGRAM") else fail error.other("PROGRAM isn't set")
-  ran = exec.run(exec.any_program(program, bank.options()), timeout: 5m, input: bank.text())
-  if not (ran.status is :exited(code) and code == bank.exit_code()) {
-    fail error.other("{shape}: it ended with {ran.status}: {ran.error.utf8_lossy()}")
-  }
-
-  output = ran.unchecked_output.utf8_lossy()
+  output = output_for(shape, bank)
   if last_line is some(line) and output.lines().last() != line {
     fail error.other("{shape}: expected it to end with {line}")
   }
@@ -86,4 +85,6 @@ fn main() {
   check("layers", layers(), "Complete: 5,000 services in 1,000 groups and 50 waves.")
   check("tangle", tangle())
   check("broken tangle", Bank { ..tangle(), silent: List.filled_by(30, at => Size(100 * at)) })
+  check("ring that's just too large", Bank { ..ring(), max_group: 1999 })
+  check("bridged tangle", Bank { ..bridged_tangle(), max_group: 10 })
 }
