@@ -1,12 +1,55 @@
 // Says when each bridge is needed: from when its caller moves until its callee has.
-import ./diagram { Service }
+import ./diagram { Diagram, Service }
 import ./plan { Plan }
+import ./truth { is_wave }
 
 pub data Bridge { caller: Service, callee: Service, need: Need }
 pub type Need = not_needed | incomplete | needed(from: Int, to: Int)
 
+// The waves are the diagram's own, so they don't depend on how a run went.
+pub spec fn Bridge.has_true_waves(self, truth: Diagram) -> Bool {
+  if @need is :needed(from, to) {
+    from <= to and is_wave(truth, @caller, from) and is_wave(truth, @callee, to)
+  }
+}
+
+// Whether the plan moves the caller only with its callee, or in a later wave.
+pub spec fn Bridge.is_safe_to_skip(self, found: Plan) -> Bool {
+  every group in found.groups {
+    if group.has(@caller) and not group.has(@callee) and group.wave is some(wave) {
+      any other in found.groups {
+        other.has(@callee) and other.wave is some(before) and before < wave
+      }
+    }
+  }
+}
+
+pub proof fn faults_never_change_a_need(truth: Diagram, bridge: Bridge, other: Bridge) {
+  require bridge.has_true_waves(truth), other.has_true_waves(truth)
+  require bridge.caller == other.caller, bridge.callee == other.callee
+  claim if bridge.need is :needed(_, _) and other.need is :needed(_, _) {
+    bridge.need == other.need
+  }
+}
+
 // `calls` are the bridged calls, which the plan was made without.
 pub fn assess(found: Plan, calls: [(Service, Service)]) -> List<Bridge> {
+  claim result.size == calls.size
+    and every at, bridge in result { (bridge.caller, bridge.callee) == calls[at] }
+  claim every truth: Diagram {
+    if found.is_true(truth) {
+      every bridge in result { bridge.has_true_waves(truth) }
+    }
+  }
+
+  claim every count: Int {
+    if found.lists_each_once(count) {
+      every bridge in result {
+        if bridge.need is :not_needed { bridge.is_safe_to_skip(found) }
+      }
+    }
+  }
+
   places = group_positions(found)
   calls.map(((caller, callee)) => {
     Bridge { caller, callee, need: need(found, places.get(caller), places.get(callee)) }
@@ -15,6 +58,8 @@ pub fn assess(found: Plan, calls: [(Service, Service)]) -> List<Bridge> {
 
 // Where each service's group is in the plan. An unanswered service has none.
 fn group_positions(found: Plan) -> Map<Service, Size> {
+  claim every service, at in result { at < found.groups.size and found.groups[at].has(service) }
+
   var places = Map<Service, Size>()
   for at, group in found.groups {
     for member in group.members { places[member] = at }

@@ -142,8 +142,12 @@ pub fn Diagram.of(
   bridges.dedup()
   bridged = Set.of(bridges)
   calls.retain(call => not bridged.has(call))
+  prove every call in calls { (old calls).has(call) and not (old bridges).has(call) }
+  prove every call in old calls { calls.has(call) or (old bridges).has(call) }
   calls.sort()
   calls.dedup()
+  prove every call in calls { (old calls).has(call) and not (old bridges).has(call) }
+  prove every call in old calls { calls.has(call) or (old bridges).has(call) }
   var callees = List.filled(names.size, List<Service>())
   var callers = List.filled(names.size, List<Service>())
   for at, (caller, callee) in calls {
