@@ -28,6 +28,11 @@ pub spec fn Agent.is_true(self, truth: Diagram) -> Bool {
   }
 }
 
+pub spec fn Links.has_true_callees(self, truth: Diagram, service: Int) -> Bool {
+  opaque
+  every other: Int { @callees.has(other) == calls(truth, service, other) }
+}
+
 pub spec fn Agent.talks_to(self, other: Int) -> Bool {
   other != @knowledge.service and (@links.callers.has(other) or @links.callees.has(other))
 }

@@ -275,11 +275,55 @@ fn Answers.group(self, members: [Service]) -> Group {
 }
 
 fn Answers.calls_among(self, members: [Service]) -> List<(Service, Service)> {
+  claim every truth: Diagram {
+    if are_true(@reports, truth) and is_ascending_below(members, @reports.size) {
+      are_calls_among(truth, members, result)
+    }
+  }
+
   inside = BitSet.of(members)
   var found = List<(Service, Service)>()
-  for caller in members {
-    for callee in @report(caller).links.callees.list() {
-      if callee != caller and inside.has(callee) { found.push((caller, callee)) }
+  for at, caller in members {
+    invariant every call in found {
+      call.0 != call.1 and members[..at].has(call.0) and members.has(call.1)
+    }
+
+    invariant if is_ascending_below(members, @reports.size) {
+      every index, call in found {
+        every earlier in 0..index { found[earlier] < call }
+      }
+    }
+
+    invariant every truth: Diagram {
+      if are_true(@reports, truth) {
+        (every call in found { calls(truth, call.0, call.1) }) and every earlier in 0..at {
+          every callee in members {
+            if members[earlier] != callee and calls(truth, members[earlier], callee) {
+              found.has((members[earlier], callee))
+            }
+          }
+        }
+      }
+    }
+
+    var callees = copy @report(caller).links.callees
+    callees.retain_all(inside)
+    callees.remove(caller)
+    own = callees.list().map(callee => (caller, callee))
+    prove every callee in members {
+      if callees.has(callee) { own.has((caller, callee)) }
+    }
+
+    spec before = found
+    found.extend(own)
+    prove every call: (Service, Service) { found.has(call) == (before.has(call) or own.has(call)) }
+    prove every truth: Diagram, callee: Service {
+      if are_true(@reports, truth)
+          and members.has(callee)
+          and callee != caller
+          and calls(truth, caller, callee) {
+        found.has((caller, callee))
+      }
     }
   }
 

@@ -57,6 +57,7 @@ pub spec fn Packet.is_local(self, truth: Diagram) -> Bool {
 
 pub spec fn Snapshot.is_true(self, truth: Diagram) -> Bool {
   @knowledge.is_true(truth)
+    and @links.has_true_callees(truth, @knowledge.service)
     and (if @knowledge.is_group_finished() {
       continues_cycle(truth, @knowledge.service, @next_in_group)
     })

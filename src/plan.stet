@@ -114,8 +114,34 @@ pub spec fn Group.is_true(self, truth: Diagram) -> Bool {
     })
     and (if @wave is some(wave) { @is_finished and is_wave(truth, @members[0], wave) })
     and (if @is_finished { @shows_its_cycle(truth) })
+    and (if is_ascending_below(@members, truth.names.size) {
+      are_calls_among(truth, @members, @inner_calls)
+    })
     and if @cycle is some(cycle) {
       is_cycle(truth, cycle) and every service in cycle { @has(service) }
+    }
+}
+
+// Whether the list has just the calls between different members, in order and without repeats.
+pub spec fn are_calls_among(
+  truth: Diagram,
+  members: [Service],
+  listed: [(Service, Service)],
+) -> Bool {
+  opaque
+  (every call in listed {
+    call.0 != call.1
+      and members.has(call.0)
+      and members.has(call.1)
+      and calls(truth, call.0, call.1)
+  })
+    and (every caller in members {
+      every callee in members {
+        if caller != callee and calls(truth, caller, callee) { listed.has((caller, callee)) }
+      }
+    })
+    and every at, call in listed {
+      every earlier in 0..at { listed[earlier] < call }
     }
 }
 
@@ -181,7 +207,10 @@ pub proof fn faults_never_change_a_result(
   require group.is_true(truth), other.is_true(truth), group.has(service), other.has(service)
   require is_ascending_below(group.members, truth.names.size),
     is_ascending_below(other.members, truth.names.size)
-  claim if group.is_finished and other.is_finished { group.members == other.members }
+  claim if group.is_finished and other.is_finished {
+    group.members == other.members and group.inner_calls == other.inner_calls
+  }
+
   claim if group.wave is some(wave) and other.wave is some(other_wave) { wave == other_wave }
 
   prove are_together(truth, group.members[0], other.members[0])
@@ -190,6 +219,9 @@ pub proof fn faults_never_change_a_result(
     prove every member in group.members { other.has(member) }
     prove every member in other.members { group.has(member) }
     same_services_in_order(group.members, other.members, truth.names.size)
+    prove every call in group.inner_calls { other.inner_calls.has(call) }
+    prove every call in other.inner_calls { group.inner_calls.has(call) }
+    same_members_sorted(group.inner_calls, other.inner_calls, (a, b) => a < b)
   }
 }
 

@@ -1,7 +1,7 @@
 // Suggests bridges that break up a group that's too large. They needn't be the fewest that would.
-import ./diagram { Service }
+import ./diagram { Diagram, Service }
 import ./paths { Paths }
-import ./plan { Group, GroupLimit }
+import ./plan { Group, GroupLimit, faults_never_change_a_result, is_ascending_below }
 
 // The calls to bridge, in order of caller and callee. An unfinished group gets none, since members
 // that are still to be found could change them.
@@ -10,6 +10,22 @@ pub fn for_group(group: Group, limit: GroupLimit) -> List<(Service, Service)> {
 
   service_count = group.members[group.members.size - 1] + 1
   not_kept(by_load(group.inner_calls, service_count), service_count, limit).sorted()
+}
+
+pub proof fn faults_never_change_suggestions(
+  truth: Diagram,
+  group: Group,
+  other: Group,
+  service: Int,
+  limit: GroupLimit,
+) {
+  require group.is_true(truth), other.is_true(truth), group.has(service), other.has(service)
+  require is_ascending_below(group.members, truth.names.size),
+    is_ascending_below(other.members, truth.names.size)
+  require group.is_finished, other.is_finished
+  claim for_group(group, limit) == for_group(other, limit)
+
+  faults_never_change_a_result(truth, group, other, service)
 }
 
 // A member's load is how many calls come to it. Calls from quiet members to busy ones come first.
