@@ -1,35 +1,67 @@
 // Suggests bridges that break up a group that's too large. They needn't be the fewest that would.
 import ./diagram { Diagram, Service }
-import ./paths { Paths }
+import ./paths { Paths, call_makes_its_group, covered_group_fits, still_fits }
 import ./plan { Group, GroupLimit, faults_never_change_a_result, is_ascending_below }
+import ./truth { are_in_group, are_together, calls, group_fits, has_no_more_calls, no_new_paths }
+
+part proofs/suggestions
 
 // The calls to bridge, in order of caller and callee. An unfinished group gets none, since members
 // that are still to be found could change them.
 pub fn for_group(group: Group, limit: GroupLimit) -> List<(Service, Service)> {
+  claim every call in result { group.inner_calls.has(call) }
+
+  // Bridging them all breaks the group up, and leaving out any one doesn't.
+  claim every truth: Diagram, after: Diagram {
+    if is_finished_in(truth, group) and bridges_all(truth, after, result) {
+      every member in group.members { group_fits(after, member, limit) }
+    }
+  } by {
+    if group.members.size <= limit { small_group_fits(group, truth, after, limit) }
+  }
+
+  claim every truth: Diagram, after: Diagram {
+    if is_finished_in(truth, group) and bridges_only(group.inner_calls, after, result) {
+      each_is_missed(after, result, limit)
+    }
+  }
+
   if not group.is_finished or not group.is_too_large(limit) { return [] }
 
   service_count = group.members[group.members.size - 1] + 1
-  not_kept(by_load(group.inner_calls, service_count), service_count, limit).sorted()
-}
+  ordered = by_load(group.inner_calls, service_count)
+  var suggested = not_kept(ordered, service_count, limit)
+  spec found = suggested
+  suggested.sort()
+  prove every call in found { suggested.has(call) }
+  prove every call in suggested { found.has(call) }
+  prove every truth: Diagram {
+    if is_finished_in(truth, group) { ordered.all_distinct(call => call) }
+  } by {
+    prove if is_finished_in(truth, group) { group.inner_calls.all_distinct(call => call) }
+  }
 
-pub proof fn faults_never_change_suggestions(
-  truth: Diagram,
-  group: Group,
-  other: Group,
-  service: Int,
-  limit: GroupLimit,
-) {
-  require group.is_true(truth), other.is_true(truth), group.has(service), other.has(service)
-  require is_ascending_below(group.members, truth.names.size),
-    is_ascending_below(other.members, truth.names.size)
-  require group.is_finished, other.is_finished
-  claim for_group(group, limit) == for_group(other, limit)
+  prove every after: Diagram {
+    if bridges_only(group.inner_calls, after, suggested) { bridges_only(ordered, after, found) }
+  }
 
-  faults_never_change_a_result(truth, group, other, service)
+  prove every truth: Diagram, after: Diagram, member: Service {
+    if is_finished_in(truth, group)
+        and bridges_all(truth, after, suggested)
+        and group.members.has(member) {
+      group_fits(after, member, limit)
+    }
+  } by {
+    only_kept_calls_remain(group, truth, after, member, ordered, found)
+  }
+
+  suggested
 }
 
 // A member's load is how many calls come to it. Calls from quiet members to busy ones come first.
 fn by_load(inner_calls: [(Service, Service)], service_count: Size) -> List<(Service, Service)> {
+  claim is_permutation(result, inner_calls)
+
   var loads = List.filled(service_count, 0)
   for (_, callee) in inner_calls { loads[callee] += 1 }
   inner_calls.sorted_by(((caller, callee)) => (loads[caller] - loads[callee], caller, callee))
@@ -41,14 +73,124 @@ fn not_kept(
   service_count: Size,
   limit: GroupLimit,
 ) -> List<(Service, Service)> {
-  var kept = Paths(service_count), others = List<(Service, Service)>()
-  for (caller, callee) in ordered {
-    if kept.group_with(caller, callee).size > limit {
-      others.push((caller, callee))
-    } else {
-      kept.add(caller, callee)
+  claim every call in result { ordered.has(call) }
+  claim every after: Diagram, service: Service {
+    if service < service_count and relies_on_kept(after, service, ordered, result) {
+      group_fits(after, service, limit)
     }
   }
 
+  claim every after: Diagram {
+    if ordered.all_distinct(call => call) and bridges_only(ordered, after, result) {
+      each_is_missed(after, result, limit)
+    }
+  }
+
+  var kept = Paths(service_count), others = List<(Service, Service)>()
+  for at, (caller, callee) in ordered {
+    invariant kept.fits(limit)
+    invariant every service in 0..service_count { kept.leads(service, service) }
+    invariant every call in others {
+      any earlier in 0..at { ordered[earlier] == call }
+    }
+
+    invariant every earlier in 0..at {
+      others.has(ordered[earlier]) or kept.leads(ordered[earlier].0, ordered[earlier].1)
+    }
+
+    invariant every after: Diagram {
+      if kept.is_true(after) { each_is_missed(after, others, limit) }
+    }
+
+    invariant every after: Diagram {
+      if ordered.all_distinct(call => call) and bridges_only(ordered[..at], after, others) {
+        kept.is_true(after)
+      }
+    }
+
+    members = kept.group_with(caller, callee)
+    if members.size > limit {
+      prove every after: Diagram {
+        if kept.is_true(after) and calls(after, caller, callee) {
+          not group_fits(after, caller, limit)
+        }
+      } by {
+        call_makes_its_group(kept, after, caller, callee, members, limit)
+      }
+
+      others.push((caller, callee))
+    } else {
+      spec before = kept
+      kept.add(caller, callee)
+      proof still_fits(before, kept, caller, callee, members, limit)
+    }
+  }
+
+  prove every after: Diagram, service: Service {
+    if service < service_count and relies_on_kept(after, service, ordered, others) {
+      group_fits(after, service, limit)
+    }
+  } by {
+    covered_group_fits(kept, after, service, limit)
+  }
+
   others
+}
+
+pub proof fn faults_never_change_suggestions(
+  truth: Diagram,
+  group: Group,
+  other: Group,
+  service: Int,
+  limit: GroupLimit,
+) {
+  require is_finished_in(truth, group), is_finished_in(truth, other)
+  require group.has(service), other.has(service)
+  claim for_group(group, limit) == for_group(other, limit)
+
+  faults_never_change_a_result(truth, group, other, service)
+}
+
+// Whether the group is finished, and is as `simulation.run` claims of those in its plan.
+pub spec fn is_finished_in(truth: Diagram, group: Group) -> Bool {
+  group.is_finished and group.is_true(truth) and is_ascending_below(group.members, truth.names.size)
+}
+
+// Whether `after` has no call but the diagram's, and none of those listed.
+pub spec fn bridges_all(truth: Diagram, after: Diagram, listed: [(Service, Service)]) -> Bool {
+  has_no_more_calls(truth, after) and every call in listed { not calls(after, call.0, call.1) }
+}
+
+// Whether `after` has all these calls, apart from some of those listed.
+pub spec fn bridges_only(
+  inner_calls: [(Service, Service)],
+  after: Diagram,
+  listed: [(Service, Service)],
+) -> Bool {
+  every call in inner_calls { listed.has(call) or calls(after, call.0, call.1) }
+}
+
+// Whether each listed call that's left unbridged is in a group that's too large.
+pub spec fn each_is_missed(after: Diagram, listed: [(Service, Service)], limit: Int) -> Bool {
+  every call in listed {
+    if calls(after, call.0, call.1) { not group_fits(after, call.0, limit) }
+  }
+}
+
+// Whether the service's group is held together only by calls that are in `ordered` and not listed.
+spec fn relies_on_kept(
+  after: Diagram,
+  service: Int,
+  ordered: [(Service, Service)],
+  listed: [(Service, Service)],
+) -> Bool {
+  opaque
+  every from: Service, to: Service {
+    if from != to
+        and calls(after, from, to)
+        and are_together(after, service, from)
+        and are_together(after, service, to) {
+      ordered.has((from, to)) and not listed.has((from, to))
+    }
+  }
 }

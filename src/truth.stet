@@ -9,6 +9,12 @@ pub spec fn calls(truth: Diagram, caller: Int, callee: Int) -> Bool {
   0 <= caller < truth.callees.size and any listed in truth.callees[caller] { listed == callee }
 }
 
+pub spec fn has_no_more_calls(truth: Diagram, after: Diagram) -> Bool {
+  every caller: Int, callee: Int {
+    if calls(after, caller, callee) { calls(truth, caller, callee) }
+  }
+}
+
 // Whether one of two different services calls the other.
 pub spec fn are_linked(truth: Diagram, a: Int, b: Int) -> Bool {
   a != b and (calls(truth, a, b) or calls(truth, b, a))
@@ -38,6 +44,20 @@ pub spec fn are_together(truth: Diagram, a: Int, b: Int) -> Bool {
 // Whether the service's group has another service in it.
 pub spec fn has_company(truth: Diagram, service: Int) -> Bool {
   any other: Int { other != service and are_together(truth, service, other) }
+}
+
+pub spec fn are_in_group(truth: Diagram, service: Int, members: List<Size>) -> Bool {
+  opaque
+  members.all_distinct(member => member)
+    and every member in members { are_together(truth, service, member) }
+}
+
+// Whether the service's group has `limit` members at most.
+pub spec fn group_fits(truth: Diagram, service: Int, limit: Int) -> Bool {
+  opaque
+  every members: List<Size> {
+    if are_in_group(truth, service, members) { members.size <= limit }
+  }
 }
 
 // Whether a wave leaves enough earlier ones for all the other groups that the service reaches.

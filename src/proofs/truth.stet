@@ -178,3 +178,33 @@ pub proof fn calls_another_member(truth: Diagram, service: Int) {
     first_call_away(truth, service, other, steps.count)
   }
 }
+
+proof fn no_new_paths_within(truth: Diagram, after: Diagram, from: Int, to: Int, steps: Int) {
+  require has_no_more_calls(truth, after), reaches_within(after, from, to, steps)
+  decreases steps
+  claim reaches(truth, from, to)
+
+  if from != to {
+    prove every next: Int {
+      if calls(after, from, next) and reaches_within(after, next, to, steps - 1) {
+        reaches(truth, from, to)
+      }
+    } by {
+      no_new_paths_within(truth, after, next, to, steps - 1)
+    }
+  }
+}
+
+// Bridging calls makes no new path.
+pub proof fn no_new_paths(truth: Diagram, after: Diagram) {
+  require has_no_more_calls(truth, after)
+  claim every from: Int, to: Int {
+    if reaches(after, from, to) { reaches(truth, from, to) }
+  }
+
+  prove every from: Int, to: Int, steps: Steps {
+    if reaches_within(after, from, to, steps.count) { reaches(truth, from, to) }
+  } by {
+    no_new_paths_within(truth, after, from, to, steps.count)
+  }
+}

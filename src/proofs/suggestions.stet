@@ -1,0 +1,53 @@
+// Why what's left of a finished group depends only on its own members and calls.
+part of suggestions
+
+proof fn stays_inside(group: Group, truth: Diagram, after: Diagram, member: Service) {
+  require group.is_finished,
+    group.is_true(truth),
+    group.members.has(member),
+    has_no_more_calls(truth, after)
+  claim every other: Service {
+    if are_together(after, member, other) { group.members.has(other) }
+  }
+
+  no_new_paths(truth, after)
+  prove every other: Service {
+    if are_together(after, member, other) { are_together(truth, group.members[0], other) }
+  }
+}
+
+proof fn small_group_fits(group: Group, truth: Diagram, after: Diagram, limit: Int) {
+  require group.is_finished,
+    group.is_true(truth),
+    has_no_more_calls(truth, after),
+    group.members.size <= limit
+  claim every member in group.members { group_fits(after, member, limit) }
+
+  prove every member: Service, part: List<Service> {
+    if group.members.has(member) and are_in_group(after, member, part) { part.size <= limit }
+  } by {
+    stays_inside(group, truth, after, member)
+    pigeonhole(part, other => other, group.members)
+  }
+}
+
+proof fn only_kept_calls_remain(
+  group: Group,
+  truth: Diagram,
+  after: Diagram,
+  member: Service,
+  ordered: [(Service, Service)],
+  listed: [(Service, Service)],
+) {
+  require is_finished_in(truth, group), group.members.has(member), bridges_all(truth, after, listed)
+  require is_permutation(ordered, group.inner_calls)
+  claim relies_on_kept(after, member, ordered, listed)
+
+  stays_inside(group, truth, after, member)
+  prove every call in group.inner_calls { ordered.has(call) }
+  prove every from: Service, to: Service {
+    if from != to and calls(after, from, to) and group.members.has(from) and group.members.has(to) {
+      group.inner_calls.has((from, to))
+    }
+  }
+}
