@@ -314,17 +314,7 @@ fn Answers.calls_among(self, members: [Service]) -> List<(Service, Service)> {
       if callees.has(callee) { own.has((caller, callee)) }
     }
 
-    spec before = found
     found.extend(own)
-    prove every call: (Service, Service) { found.has(call) == (before.has(call) or own.has(call)) }
-    prove every truth: Diagram, callee: Service {
-      if are_true(@reports, truth)
-          and members.has(callee)
-          and callee != caller
-          and calls(truth, caller, callee) {
-        found.has((caller, callee))
-      }
-    }
   }
 
   found

@@ -40,17 +40,7 @@ pub proof fn still_fits(
     if after.are_with(service, members) { members.size <= limit }
   } by {
     if before.leads(callee, service) and before.leads(service, caller) {
-      prove every member in members {
-        before.leads(callee, member) and before.leads(member, caller)
-      }
-
       pigeonhole(members, member => member, group)
-    } else {
-      prove every member in members {
-        before.leads(service, member) and before.leads(member, service)
-      }
-
-      prove before.are_with(service, members)
     }
   }
 }
@@ -68,10 +58,4 @@ pub proof fn call_makes_its_group(
     calls(truth, caller, callee)
   require group.size > limit
   claim not group_fits(truth, caller, limit)
-
-  prove every member in group {
-    reaches(truth, callee, member) and reaches(truth, member, caller)
-  }
-
-  prove are_in_group(truth, caller, group)
 }

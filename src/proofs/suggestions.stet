@@ -11,9 +11,6 @@ proof fn stays_inside(group: Group, truth: Diagram, after: Diagram, member: Serv
   }
 
   no_new_paths(truth, after)
-  prove every other: Service {
-    if are_together(after, member, other) { are_together(truth, group.members[0], other) }
-  }
 }
 
 proof fn small_group_fits(group: Group, truth: Diagram, after: Diagram, limit: Int) {
@@ -44,7 +41,6 @@ proof fn only_kept_calls_remain(
   claim relies_on_kept(after, member, ordered, listed)
 
   stays_inside(group, truth, after, member)
-  prove every call in group.inner_calls { ordered.has(call) }
   prove every from: Service, to: Service {
     if from != to and calls(after, from, to) and group.members.has(from) and group.members.has(to) {
       group.inner_calls.has((from, to))
