@@ -42,14 +42,39 @@ A slow agent can't be told from a dead one. So whenever a plan has an unanswered
 
 On one core, 10,000 services with four random calls each took 7 s and 330 MB, and 25,000 took 37 s and 1.9 GB. Memory grows with the square of the services. Long paths are slowest: one ring of 8,000 took a minute and a half.
 
+## Bridges
+A bridge is a temporary link that lets a moved service call one that hasn't moved. A line such as `payments ~> fraud, cards`, anywhere in the diagram, marks those calls as bridged. Each has to be a call between two different services that a `->` line gives. The groups and waves are then as if those calls didn't exist, and the plan says when each bridge is needed:
+
+    Bridges
+      payments ~> fraud: needed from wave 3 to wave 5
+
+It's `needed in wave 3` if both ends have that wave, in different groups. It's `not needed` if they're in one group, or the callee's wave is earlier. Between groups, it's `incomplete` if either end is unanswered or has no wave.
+
+`--max-group N` gives the most services that can move together, and changes no group or wave. A larger group is marked `too large`, and if it's finished, it gets suggestions that can be pasted into the diagram:
+
+    $ tmp/main examples/bank.txt --max-group 2
+    ...
+      Group 6: cards, fraud, payments
+        cycle: cards -> payments -> fraud -> cards
+        too large: 3 services
+    ...
+    Suggested bridges
+      payments ~> fraud # group 6
+    Complete: 12 services in 9 groups and 4 waves.
+
+**These needn't be the fewest bridges.** None of them can be left out, but another choice may need fewer. A member's load is how many unbridged calls come to it from other members. Those calls are sorted by the caller's load minus the callee's, lowest first, and then by name. Each is kept unless that would make a group of more than N, and the rest are suggested.
+
+For 10,000 services with four random calls each, suggesting added about 2 s at most, for N from 1 to 9,000. Pasting the suggestions in makes a deeper diagram, which is slower to plan: with N = 100, it had 538 waves and took 26 s.
+
 ## How it works
 1. Each agent passes labels forward to its callees and backward to its callers. It tracks which services have been named and which have been heard from, so it knows when there are no more (src/labels.stet).
 2. The labels that come from both directions are its group. The members pool the waves of their calls out of the group, and take the next wave (src/knowledge.stet, src/agent.stet).
 3. An agent saves what it learns, and repeats its news until each neighbor confirms it (src/node.stet).
 4. A collector gathers the agents' reports, and never tells them anything. Each report names one call inside its group, and following those gives the sample cycle. A report also says which calls aren't settled yet, so the collector can tell whether a dead agent is still needed (src/collector.stet, src/answers.stet, src/plan.stet).
+5. No labels pass over a bridged call. The bridges are listed from the diagram and the plan, so none is missed when its agents are unanswered (src/bridges.stet). Suggestions use only the calls that a group's members reported (src/suggestions.stet, src/paths.stet).
 
 ## What's proved and what's tested
-These are proved of the plan from any run that ends, for every diagram, seed and mix of faults. The claims are on `run` in src/simulation.stet, and their terms are in src/plan.stet and src/truth.stet.
+These are proved of the plan from any run that ends, for every diagram, seed and mix of faults. The claims are on `run` in src/simulation.stet, and their terms are in src/plan.stet and src/truth.stet. Here, a call means one that isn't bridged.
 - Every service is listed exactly once, in a group or as unanswered. A plan is called complete exactly when every service has a wave.
 - A finished group has exactly the services that can each reach the other. An unfinished one never joins services that can't.
 - A group's wave is the earliest possible, and the waves are listed in order. If a group has a wave, every other group that it calls has an earlier one, and is listed before it.
@@ -57,6 +82,12 @@ These are proved of the plan from any run that ends, for every diagram, seed and
 - A group is only ever "waiting for" unanswered agents that it depends on, and it names all those that it calls directly.
 - A finished group of several services shows a cycle of at least two, and a single finished service that calls itself shows that. Each step of any sample cycle is a real call between the group's listed members, and none comes up twice.
 - If two runs both finish a service's group, it has the same members, and if both give it a wave, that's the same too.
+
+These are proved of such a plan's bridges and suggestions, in src/bridges.stet and src/suggestions.stet:
+- Every bridge gets an answer. If it's "not needed" and its caller has a wave, the callee is in the same group or an earlier wave.
+- A needed bridge's waves are those of its caller and its callee, so two runs that both call it needed give the same waves.
+- Bridging all of a finished group's suggestions leaves its members in groups of N at most, and leaving out any one of them doesn't.
+- Two runs that both finish a group give it the same suggestions.
 
 These are proved of the agents, throughout every run:
 - Each is started with exactly its own callers and callees.
@@ -70,6 +101,8 @@ The proofs start from a list of calls between numbered services, and stop at the
 - An agent that dies once it has reported its wave and passed it on changes nothing in the plan.
 - "Waiting for" also names the nearest unanswered agents that a group reaches through other services, and those that may be members of it.
 - The simulation does lose, delay and repeat messages, and crash and stop agents, as the options ask.
-- Reading the diagram and the options, printing the plan and the hint about `--patience`, and the exit code. That each name keeps to the rules above is checked on every run.
+- Which bridges are "incomplete", and that one inside a group is "not needed".
+- The suggestions are those that the order of loads gives, and an unfinished group gets none. `--max-group` only adds lines to the plan.
+- Reading the diagram, its bridges and the options, printing the plan, its bridges, its suggestions and the hint about `--patience`, and the exit code. That each name keeps to the rules above is checked on every run.
 
-Plans for generated diagrams of seven services are compared with a plain model (src/model.tests), under storms, deaths and too little patience. All that the command prints is compared with a separate reference (test/reference.stet), for generated diagrams of up to 140 services, and through the built program for seven large ones of up to 10,000.
+Plans for generated diagrams of seven services are compared with a plain model (src/model.tests), under storms, deaths and too little patience. All that the command prints is compared with a separate reference (test/reference.stet), for generated diagrams of up to 140 services, and through the built program for nine large ones of up to 10,000. slow/estate.stet, which is run by hand, times the suggestions for 10,000 services and pastes them in.
