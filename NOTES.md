@@ -26,6 +26,7 @@ None.
 - A line with both arrows is refused like any other that doesn't read well, but an arrow in a comment doesn't count. Only once every line reads well is a `~>` line refused for naming no callee, a call to itself or a call that no `->` line gives. That refusal names the line's first such call, in place of a character.
 - Every bridge in the diagram is listed, in order of caller and then callee, even if neither agent answered. It's `not needed` if both are listed in one group, even an unfinished one.
 - Suggestions are in order of group number, caller and callee. The count in `too large` has commas, as the last line's do.
+- A `--max-group` too large for a signed 64-bit integer is refused as out of range.
 - An accented letter is the same whether it's written as one character or two. Names are printed and sorted in Unicode's composed form, NFC.
 - Lines end with LF or CR LF. Any other line break inside a line, such as a lone CR, is refused, even in a comment.
 - A service that's only named as a callee has an agent too. A service may have several lines, and a repeated call counts once.

@@ -64,7 +64,7 @@ It's `needed in wave 3` if both ends have that wave, in different groups. It's `
 
 **These needn't be the fewest bridges.** None of them can be left out, but another choice may need fewer. A member's load is how many unbridged calls come to it from other members. Those calls are sorted by the caller's load minus the callee's, lowest first, and then by name. Each is kept unless that would make a group of more than N, and the rest are suggested.
 
-For 10,000 services with four random calls each, suggesting added about 2 s at most, for N from 1 to 9,000. Pasting the suggestions in makes a deeper diagram, which is slower to plan: with N = 100, it had 538 waves and took 26 s.
+For 10,000 services with four random calls each, suggesting added between 1 and 5 s, for N from 1 to 9,000. Pasting the suggestions in makes a deeper diagram, which is slower to plan: with N = 100, it had 538 waves and took 26 s.
 
 ## How it works
 1. Each agent passes labels forward to its callees and backward to its callers. It tracks which services have been named and which have been heard from, so it knows when there are no more (src/labels.stet).
