@@ -1,7 +1,7 @@
 # Notes
 
 ## Open questions about the spec
-None.
+- Should a booking be refused if only an unanswered agent's calls rule it out? Today it isn't, by rule 3. The service gets no wave and the plan is incomplete, and the refusal comes once that agent answers.
 
 ## Rules that must always hold
 1. Two services share a finished group exactly when each can reach the other through unbridged calls.
@@ -9,13 +9,15 @@ None.
 3. A result that depends on an unanswered agent is marked incomplete, and one that doesn't is still given.
 4. Every step of a sample cycle is a real, unbridged call inside its group, and a finished group that has a cycle shows one.
 5. Lost, late or repeated messages and crashes can delay the plan, but never change it. That includes the waves in which a bridge is needed, and a finished group's suggestions.
-6. An agent is told only its own callers and callees, and learns the rest from their messages. Review is enough to stop a change that hands agents the whole diagram, so long as README.md says so.
+6. An agent is told only its own callers, callees and booking, and learns the rest from their messages. Review is enough to stop a change that hands agents the whole diagram, so long as README.md says so.
 7. A line is either read as just the calls or the bridges that it shows, or refused. A bridge never adds a service or a call.
 8. An agent that dies after it has reported its wave, and passed on all that the others need from it, changes nothing in the plan.
 9. Given enough patience, every group that has no wave names an unanswered agent that it's waiting for.
 10. Groups, waves, sample cycles and "waiting for" are just as if the bridged calls didn't exist.
 11. Pasting in all of a group's suggestions breaks it into groups of `--max-group` at most, and leaving out any one of them doesn't. They're worked out from the agents' reports alone.
 12. `--max-group` never changes the groups, the waves, the last line or the exit code.
+13. A plan never lists a booked service in any wave but its booked one. A booking that can't be kept along with rules 1 and 2 is refused as bad input.
+14. With no bookings, every plan is as it was before `--book` existed.
 
 ## Other rules
 - Estates of up to 10,000 services are in scope, and the time and memory that README.md gives are good enough. A larger one isn't refused.
@@ -27,6 +29,11 @@ None.
 - Every bridge in the diagram is listed, in order of caller and then callee, even if neither agent answered. It's `not needed` if both are listed in one group, even an unfinished one.
 - Suggestions are in order of group number, caller and callee. The count in `too large` has commas, as the last line's do.
 - A `--max-group` too large for a signed 64-bit integer is refused as out of range.
+- A booking moves the service's whole group, and the groups that call it come later still. Nothing else is delayed, and nothing is delayed through a bridge.
+- A booking can't be kept if another member of the group is booked for a later wave, or if the groups that it calls can't all have earlier waves.
+- That's judged from the bookings and the calls that the answering agents reported, even for a group that has no wave. An unanswered service counts as calling nothing. The two ends of a call may share a wave if neither is in a finished group.
+- Of several bookings that can't be kept, the refusal gives the first by name, with its earliest wave and any booking that sets that wave. A refusal is all that's printed, with no count of messages.
+- A group with no wave shows its `booked` lines too. An unanswered service has no such line, since it's in no group. A wave's number has no commas.
 - An accented letter is the same whether it's written as one character or two. Names are printed and sorted in Unicode's composed form, NFC.
 - Lines end with LF or CR LF. Any other line break inside a line, such as a lone CR, is refused, even in a comment.
 - A service that's only named as a callee has an agent too. A service may have several lines, and a repeated call counts once.
