@@ -1,7 +1,7 @@
 // The rules that the agent beside each service follows. It's told only its direct callers and
-// callees, and learns the rest from what they say.
+// callees and its own booking, and learns the rest from what they say.
 import bitset { BitSet }
-import ./diagram { Diagram, Service }
+import ./diagram { BookedWave, Diagram, Service }
 import ./knowledge { Knowledge }
 import ./truth {
   are_neighbors, are_together, calls, calls_another_member, continues_cycle, has_company,
@@ -37,7 +37,12 @@ pub spec fn Agent.talks_to(self, other: Int) -> Bool {
   other != @knowledge.service and (@links.callers.has(other) or @links.callees.has(other))
 }
 
-pub fn Agent.new(service: Service, callers: [Service], callees: [Service]) -> Agent {
+pub fn Agent.new(
+  service: Service,
+  callers: [Service],
+  callees: [Service],
+  booking: BookedWave? = none,
+) -> Agent {
   claim result.knowledge.service == service
   claim every truth: Diagram {
     if are_neighbors(truth, :upstream, service, callers)
@@ -46,7 +51,7 @@ pub fn Agent.new(service: Service, callers: [Service], callees: [Service]) -> Ag
     }
   }
 
-  var knowledge = Knowledge(service, callers, callees), unsettled = BitSet.of(callees)
+  var knowledge = Knowledge(service, callers, callees, booking), unsettled = BitSet.of(callees)
   unsettled.remove(service)
   if unsettled.is_empty() { knowledge.count_self() }
   links = Links { callers: BitSet.of(callers), callees: BitSet.of(callees), unsettled }

@@ -1,6 +1,6 @@
 import ./diagram
 import ./gossip { fresh, settled }
-import ./model { Call, Model, Small, diagram_of }
+import ./model { Booking, Call, Model, Small, diagram_of }
 
 fn waves(text: Str) -> List<Int?> {
   settled(diagram.parse(text)).map(agent => agent.knowledge.wave())
@@ -15,9 +15,10 @@ expect waves("a -> b\nb -> c\nc -> a, d\nd -> e") == [3, 3, 3, 2, 1]
 
 test "a service gets its wave exactly when it doesn't reach a silent agent" (
   calls: List<Call>,
+  booked: [Booking?; 3],
   quiet: Small?,
 ) {
-  truth = diagram_of(calls)
+  truth = diagram_of(calls, booked)
   model = Model(truth)
   silent = model.services().filter(service => quiet == service)
   for service, agent in settled(truth, silent.first()) {
@@ -30,8 +31,12 @@ test "a service gets its wave exactly when it doesn't reach a silent agent" (
 // `hear` delivers anything that was ever said, however stale, to anyone, even a stranger.
 type Step = hear(to: Small, message: u8) | round | crash(Small)
 
-test "no order of messages and crashes gives a wrong wave" (calls: List<Call>, steps: List<Step>) {
-  truth = diagram_of(calls)
+test "no order of messages and crashes gives a wrong wave" (
+  calls: List<Call>,
+  booked: [Booking?; 3],
+  steps: List<Step>,
+) {
+  truth = diagram_of(calls, booked)
   model = Model(truth)
   expected = model.services().map(service => model.wave(service))
   var agents = model.services().map(service => fresh(truth, service))

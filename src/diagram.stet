@@ -1,5 +1,5 @@
-// The true calls between services, read from text. Only the simulation holds this, and it tells
-// each agent just its own part.
+// The true calls between services, read from text, and their bookings. Only the simulation holds
+// this, and it tells each agent just its own part.
 import unicode
 
 // A service's number, which is its position in the sorted names. Agents use it as their label.
@@ -8,6 +8,9 @@ pub type Service = Size
 // A stray sign, or a character that nobody can see, would make two services of what's meant as one.
 pub type Name = Text where fault_in_name(it) is none
 
+pub type BookedWave = Int where 1 <= it <= 100_000, "expected a wave from 1 to 100,000"
+pub type Bookings = Map<Service, BookedWave>
+
 pub type Diagram {
   pub readonly names: List<Name>,
   // Both have a list for each service, in ascending order and without repeats. They leave out the
@@ -15,6 +18,7 @@ pub type Diagram {
   pub readonly callees: List<List<Service>>,
   pub readonly callers: List<List<Service>>,
   pub readonly bridges: List<(Service, Service)> = [],  // In order of caller, and then of callee.
+  pub readonly bookings: Bookings = Map(),
 }
   claim @callees.size == @names.size and @callers.size == @names.size
   claim are_mirrored(@callees, @callers) and are_mirrored(@callers, @callees)
@@ -160,6 +164,12 @@ pub fn Diagram.of(
   }
 
   Diagram { names, callees, callers, bridges }
+}
+
+pub fn Diagram.book(edit self, service: Service, wave: BookedWave) {
+  require service < @names.size
+
+  @bookings[service] = wave
 }
 
 pub fn Diagram.find(self, name: Str) -> Service? { position(@names, unicode.nfc(name)) }

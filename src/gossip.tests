@@ -3,7 +3,7 @@ import ./agent { Agent }
 import ./diagram { Diagram, Service }
 
 pub fn fresh(truth: Diagram, service: Service) -> Agent {
-  Agent(service, truth.callers[service], truth.callees[service])
+  Agent(service, truth.callers[service], truth.callees[service], truth.bookings.get(service))
 }
 
 // The agents, once they've had time to tell their neighbors everything.

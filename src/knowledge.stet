@@ -1,6 +1,6 @@
 // What one agent has found out, and what follows from it.
 import bitset { BitSet }
-import ./diagram { Diagram, Service }
+import ./diagram { BookedWave, Diagram, Service }
 import ./labels { Labels }
 import ./truth {
   are_neighbors, are_together, calls, can_move_by, is_wave, reaches, stays_on_its_side,
@@ -13,9 +13,9 @@ pub type Knowledge {
   pub readonly downstream: Labels,  // What this service reaches. These labels travel backward.
   pub readonly upstream: Labels,    // What reaches this service. These travel forward.
   // The members that have found a wave for all their calls out of the group, and the first wave
-  // that's after every such wave found so far.
+  // that's after every such wave found so far, and isn't before any of their bookings.
   pub readonly counted: BitSet = BitSet.new(),
-  pub readonly earliest_wave: Int = 1,
+  pub readonly earliest_wave: Int,
 }
 
 // What an agent knows may be only a little, but it's always true in this sense.
@@ -34,7 +34,12 @@ pub spec fn Knowledge.allows_for(self, truth: Diagram, callee: Int) -> Bool {
   reaches(truth, callee, @service) or can_move_by(truth, callee, @earliest_wave - 1)
 }
 
-pub fn Knowledge.new(service: Service, callers: [Service], callees: [Service]) -> Knowledge {
+pub fn Knowledge.new(
+  service: Service,
+  callers: [Service],
+  callees: [Service],
+  booking: BookedWave? = none,
+) -> Knowledge {
   claim result.service == service
   claim every truth: Diagram {
     if are_neighbors(truth, :upstream, service, callers)
@@ -43,7 +48,12 @@ pub fn Knowledge.new(service: Service, callers: [Service], callees: [Service]) -
     }
   }
 
-  Knowledge { service, downstream: Labels(service, callees), upstream: Labels(service, callers) }
+  Knowledge {
+    service,
+    downstream: Labels(service, callees),
+    upstream: Labels(service, callers),
+    earliest_wave: booking else 1,
+  }
 }
 
 pub fn Knowledge.learn_from_caller(edit self, caller: Knowledge) {

@@ -1,18 +1,27 @@
 // A slow and obvious reading of the spec, which sees every call and shares no logic with the
 // agents.
-import ./diagram { Diagram, Name }
+import ./diagram { Bookings, Diagram, Name }
 
 // Few enough services that generated calls often form cycles.
 pub const service_count = 7
 pub type Small = Int where 0 <= it < service_count
 pub data Call { from: Small, to: Small }
 
-pub fn diagram_of(calls: [Call]) -> Diagram {
+// Waves that are near enough to each other that bookings often tie or clash.
+pub type NearWave = Int where 1 <= it <= 9
+pub data Booking { service: Small, wave: NearWave }
+
+pub fn diagram_of(calls: [Call], booked: [Booking?] = []) -> Diagram {
   names: List<Name> = List.filled_by(service_count, service => "s{service}")
-  Diagram.of(names, calls.map(call => (Size(call.from), Size(call.to))))
+  var truth = Diagram.of(names, calls.map(call => (Size(call.from), Size(call.to))))
+  for slot in booked {
+    if slot is some(booking) { truth.book(booking.service, booking.wave) }
+  }
+
+  truth
 }
 
-pub type Model { size: Size, paths: Set<(Int, Int)> }
+pub type Model { size: Size, paths: Set<(Int, Int)>, bookings: Bookings }
 
 pub fn Model.new(truth: Diagram) -> Model {
   size = truth.names.size
@@ -30,7 +39,7 @@ pub fn Model.new(truth: Diagram) -> Model {
     }
   }
 
-  Model { size, paths }
+  Model { size, paths, bookings: truth.bookings }
 }
 
 pub fn Model.services(self) -> List<Size> { List.filled_by(@size, service => Size(service)) }
@@ -46,10 +55,12 @@ pub fn Model.group_depends_on(self, service: Int, silent: [Size]) -> Bool {
   silent.any(other => @reaches(service, other)) and silent.any(other => @reaches(other, service))
 }
 
-// The first wave that's after those of all the groups that the service's group reaches.
+// The first wave that's after those of all the groups that the service's group reaches, and isn't
+// before any member's booking.
 pub fn Model.wave(self, service: Int) -> Int {
   below = @services().filter(other => @reaches(service, other) and not @reaches(other, service))
-  1 + (below.map(other => @wave(other)).max() else 0)
+  booked = @group(service).filter_map(member => @bookings.get(member))
+  max(1 + (below.map(other => @wave(other)).max() else 0), booked.max() else 1)
 }
 
 pub fn Model.wave_depends_on(self, service: Int, silent: [Size]) -> Bool {

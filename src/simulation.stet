@@ -54,10 +54,11 @@ pub fn run(truth: Diagram, scenario: Scenario) -> Outcome {
   claim result.plan.names_true_causes(truth)
   claim result.plan.is_complete() == result.plan.places_all(truth.names.size)
 
-  // An agent is told only its own calls, and talks only to those at their other ends.
-  claim before Agent.new(service, callers, callees) {
+  // An agent is told only its own calls and booking, and talks only to its callers and callees.
+  claim before Agent.new(service, callers, callees, booking) {
     are_neighbors(truth, :upstream, service, callers)
       and are_neighbors(truth, :downstream, service, callees)
+      and booking == truth.bookings.get(service)
   }
 
   claim before Network.send(_, packet, _) { packet.is_local(truth) }
@@ -65,7 +66,8 @@ pub fn run(truth: Diagram, scenario: Scenario) -> Outcome {
 
   // This is the only use of the true calls: each agent is told its own service's unbridged ones.
   machines = List.filled_by(truth.names.size, service => {
-    Machine.running(Node(Agent(service, truth.callers[service], truth.callees[service])))
+    booking = truth.bookings.get(service)
+    Machine.running(Node(Agent(service, truth.callers[service], truth.callees[service], booking)))
   })
 
   var simulation = Simulation {
