@@ -274,6 +274,16 @@ fn Answers.group(self, members: [Service]) -> Group {
   }
 }
 
+fn Answers.reported_calls(self) -> List<(Service, Service)> {
+  var found = List<(Service, Service)>()
+  for caller, report in @reports {
+    snapshot = report else continue
+    for callee in snapshot.links.callees.list() { found.push((caller, callee)) }
+  }
+
+  found
+}
+
 fn Answers.calls_among(self, members: [Service]) -> List<(Service, Service)> {
   claim every truth: Diagram {
     if are_true(@reports, truth) and is_ascending_below(members, @reports.size) {

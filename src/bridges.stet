@@ -50,22 +50,10 @@ pub fn assess(found: Plan, calls: [(Service, Service)]) -> List<Bridge> {
     }
   }
 
-  places = group_positions(found)
+  places = found.group_positions()
   calls.map(((caller, callee)) => {
     Bridge { caller, callee, need: need(found, places.get(caller), places.get(callee)) }
   })
-}
-
-// Where each service's group is in the plan. An unanswered service has none.
-fn group_positions(found: Plan) -> Map<Service, Size> {
-  claim every service, at in result { at < found.groups.size and found.groups[at].has(service) }
-
-  var places = Map<Service, Size>()
-  for at, group in found.groups {
-    for member in group.members { places[member] = at }
-  }
-
-  places
 }
 
 fn need(found: Plan, caller_place: Size?, callee_place: Size?) -> Need {

@@ -13,6 +13,7 @@ part answers, proofs/plan
 pub data Plan {
   groups: List<Group>,  // In order of their waves, with those that have none last.
   unanswered: List<Service>,
+  reported_calls: List<(Service, Service)> = [],  // Those whose callers answered.
 }
 
 pub data Group {
@@ -262,7 +263,12 @@ pub fn Plan.new(take reports: List<Frozen<Snapshot>?>) -> Plan {
   answers = Answers(reports)
   var groups = answers.groups()
   groups.sort_by(group => (group.wave is none, group.wave else 0))
-  plan = Plan { groups, unanswered: answers.unanswered.list() }
+  plan = Plan {
+    groups,
+    unanswered: answers.unanswered.list(),
+    reported_calls: answers.reported_calls(),
+  }
+
   prove every truth: Diagram {
     if are_true(answers.reports, truth) { plan.lists_callees_first(truth) }
   } by {
@@ -284,4 +290,16 @@ pub fn Plan.is_complete(self) -> Bool {
   }
 
   @unanswered.is_empty() and @groups.all(group => group.wave is not none)
+}
+
+// Where each service's group is in the plan. An unanswered service has none.
+pub fn Plan.group_positions(self) -> Map<Service, Size> {
+  claim every service, at in result { at < @groups.size and @groups[at].has(service) }
+
+  var places = Map<Service, Size>()
+  for at, group in @groups {
+    for member in group.members { places[member] = at }
+  }
+
+  places
 }

@@ -53,7 +53,11 @@ test "groups come in order of their waves, and then of their names" {
 test "a silent agent holds up its callers' waves, and nothing else" {
   plan = Plan(reports_of("a -> b\nb -> a, c\nc -> d", silent: 2))
   expect not plan.is_complete()
-  expect plan == Plan { groups: [placed([3], 1), waiting([0, 1], true, [2])], unanswered: [2] }
+  expect plan == Plan {
+    groups: [placed([3], 1), waiting([0, 1], true, [2])],
+    unanswered: [2],
+    reported_calls: [(0, 1), (1, 0), (1, 2)],
+  }
 }
 
 test "a group with a silent member isn't finished" {
