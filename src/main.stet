@@ -4,8 +4,9 @@
 import cli
 import io
 import system
+import ./bookings
 import ./bridges
-import ./diagram { Diagram }
+import ./diagram { BookedWave, Diagram }
 import ./network { Faults, Percent, Ticks }
 import ./plan { GroupLimit }
 import ./printout
@@ -15,15 +16,16 @@ import ./simulation { Scenario }
 // standard input, has lines such as "payments -> ledger, fraud".
 data Options {
   file: cli.File?,
-  seed: Int = 1,            // the same seed repeats a run
-  loss: Percent = 10.0,     // the chance that a message is lost
-  repeats: Percent = 5.0,   // the chance that a message arrives twice
-  delay: Ticks = 2,         // the longest that a message takes
-  crashes: Percent = 2.0,   // each agent's chance of a crash in each tick
-  silent: List<Text>,       // an agent that never answers
-  stop: List<(Text, u32)>,  // an agent that dies for good at that tick
-  patience: Ticks = 200,    // give up after this long without progress
-  max_group: GroupLimit?,   // the most services that can move together
+  seed: Int = 1,                   // the same seed repeats a run
+  loss: Percent = 10.0,            // the chance that a message is lost
+  repeats: Percent = 5.0,          // the chance that a message arrives twice
+  delay: Ticks = 2,                // the longest that a message takes
+  crashes: Percent = 2.0,          // each agent's chance of a crash in each tick
+  silent: List<Text>,              // an agent that never answers
+  stop: List<(Text, u32)>,         // an agent that dies for good at that tick
+  patience: Ticks = 200,           // give up after this long without progress
+  max_group: GroupLimit?,          // the most services that can move together
+  book: List<(Text, BookedWave)>,  // put that service in that wave, from 1 to 100,000
 }
 
 Options is cli.Cli {
@@ -35,7 +37,8 @@ Options is cli.Cli {
   silent as "--silent NAME",
   stop as "--stop NAME TICK",
   patience as "--patience TICKS",
-  max_group as "--max-group N"
+  max_group as "--max-group N",
+  book as "--book NAME WAVE"
 }
 
 // The ways that a run can fail. Each one holds the message for the user.
@@ -52,10 +55,27 @@ fn read_diagram(file: cli.File?) -> Diagram {
   }
 }
 
+fn service_named(name: Str, truth: Diagram) -> diagram.Service {
+  truth.find(name) else fail Failure.bad_input("there's no service named {name}")
+}
+
+fn add_bookings(options: Options, edit truth: Diagram) {
+  for (name, wave) in options.book {
+    service = service_named(name, truth)
+    if truth.bookings.get(service) is some(other) and other != wave {
+      fail Failure.bad_input(
+        "{truth.names[service]} is booked for both wave {other} and wave {wave}"
+      )
+    }
+
+    truth.book(service, wave)
+  }
+}
+
 fn scenario(options: Options, truth: Diagram) -> Scenario {
   var stops = Map<diagram.Service, Int>()
   for (name, tick) in options.stop + options.silent.map(name => (name, u32(0))) {
-    service = truth.find(name) else fail Failure.bad_input("there's no service named {name}")
+    service = service_named(name, truth)
     edit earliest = stops.get_or_insert(service, tick)
     earliest = min(earliest, tick)
   }
@@ -71,10 +91,15 @@ fn scenario(options: Options, truth: Diagram) -> Scenario {
 
 // Returns the exit code, which says whether the plan is complete.
 fn run(options: Options) -> u8 {
-  truth = read_diagram(options.file)
+  var truth = read_diagram(options.file)
+  add_bookings(options, edit truth)
   outcome = simulation.run(truth, scenario(options, truth))
+  if bookings.first_clash(outcome.plan, truth.bookings, truth.names.size) is some(clash) {
+    fail Failure.bad_input(printout.clash_text(clash, truth.names, truth.bookings))
+  }
+
   bridged = bridges.assess(outcome.plan, truth.bridges)
-  text = printout.plan_text(outcome.plan, truth.names, bridged, options.max_group)
+  text = printout.plan_text(outcome.plan, truth.names, truth.bookings, bridged, options.max_group)
   io.with_stdout(printer => printer(text)) catch e {
     fail Failure.write_failed("the output was cut short: {e.text()}")
   }

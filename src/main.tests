@@ -634,3 +634,154 @@ test "--max-group only adds lines, even to a plan that's cut short" (
     expect plain == CommandResult { ..limited, stdout: "{rest.join("\n")}\n" }
   })
 }
+
+// The bank's plan, with `ending` in place of all that's after wave 3.
+fn bank_plan_ending(ending: Str) -> Text { bank_plan.cut_text("Wave 4").0 + ending }
+
+test "a booked service moves in its wave, and an empty wave has no heading" with scenarios {
+  with_tool(() => {
+    result = run_command("bank --book web 6")
+    expect result.exit_code == 0
+      and result.stdout == bank_plan_ending("""
+        Wave 4
+          Group 8: mobile
+        Wave 6
+          Group 9: web
+            booked: web for wave 6
+        Complete: 12 services in 9 groups and 6 waves.
+
+        """)
+  })
+}
+
+test "a booking is shown once, even if it's repeated or changes nothing" with scenarios {
+  with_tool(() => {
+    result = run_command("bank --book mobile 5 --book web 4 --book mobile 5")
+    expect result.exit_code == 0
+      and result.stdout == bank_plan_ending("""
+        Wave 4
+          Group 8: web
+            booked: web for wave 4
+        Wave 5
+          Group 9: mobile
+            booked: mobile for wave 5
+        Complete: 12 services in 9 groups and 5 waves.
+
+        """)
+  })
+}
+
+test "the last line counts the empty waves too" with scenarios {
+  with_tool(() => {
+    result = run_command("--book archive 3 --book wiki 100000", input: "archive -> archive\nwiki\n")
+    expect result.exit_code == 0 and result.stdout == """
+      Wave 3
+        Group 1: archive
+          booked: archive for wave 3
+          cycle: archive -> archive
+      Wave 100000
+        Group 2: wiki
+          booked: wiki for wave 100000
+      Complete: 2 services in 2 groups and 100,000 waves.
+
+      """
+  })
+}
+
+test "a booking delays its group and their callers, but not through a bridge" with scenarios {
+  with_tool(() => {
+    input = "a -> b\nb -> \u{e9}\n\u{e9} -> a, db\nweb -> a\nwiki -> a\nwiki ~> a\n"
+    result = run_command("--book e\u{301} 100000 --book b 100000 --book wiki 2", input: input)
+    expect result.exit_code == 0 and result.stdout == """
+      Wave 1
+        Group 1: db
+      Wave 2
+        Group 2: wiki
+          booked: wiki for wave 2
+      Wave 100000
+        Group 3: a, b, é
+          booked: b for wave 100000
+          booked: é for wave 100000
+          cycle: a -> b -> é -> a
+      Wave 100001
+        Group 4: web
+      Bridges
+        wiki ~> a: needed from wave 2 to wave 100000
+      Complete: 6 services in 4 groups and 100,001 waves.
+
+      """
+  })
+}
+
+test "a booking is kept in an incomplete plan" with scenarios {
+  with_tool(() => {
+    input = "web -> login\nstatements -> archive\n"
+    result = run_command("--book web 4 --silent archive", input: input)
+    expect result.exit_code == 1 and result.stdout == """
+      Wave 1
+        Group 1: login
+      Wave 4
+        Group 2: web
+          booked: web for wave 4
+      Incomplete: no wave yet
+        Group 3: statements
+          members: finished
+          waiting for: archive
+      Unanswered: archive
+      Incomplete: 2 of 4 services placed in a wave.
+
+      """
+  })
+}
+
+test "a booking gives no wave to what's unanswered, or waits for an answer" with scenarios {
+  with_tool(() => {
+    result = run_command("--book web 4 --book login 2 --silent login", input: "web -> login\n")
+    expect result.exit_code == 1 and result.stdout == """
+      Incomplete: no wave yet
+        Group 1: web
+          booked: web for wave 4
+          members: finished
+          waiting for: login
+      Unanswered: login
+      Incomplete: 0 of 2 services placed in a wave.
+
+      """
+  })
+}
+
+test "a booking needs a known service and just one wave" with scenarios {
+  with_tool(() => {
+    (options, message) = each(
+      ("--book wbe 6", "there's no service named wbe"),
+      ("--book web 5 --book web 6", "web is booked for both wave 5 and wave 6"),
+      ("--book \u{e9} 6 --book e\u{301} 5", "é is booked for both wave 6 and wave 5"),
+    )
+
+    expect run_command(options, input: "web -> login\né\n") == refusal(message)
+  })
+}
+
+test "a booked wave has to be a whole number from 1 to 100,000" with scenarios {
+  with_tool(() => {
+    wave = each("0", "100001", "-1", "1.5", "1,000", "six", "99999999999999999999", "")
+    result = run_command("--book web {wave}", input: "web -> login\n")
+    expect result.exit_code == 2 and result.stdout == ""
+    expect result.stderr.lines()[0].contains("--book")
+  })
+}
+
+test "a booking that would split a group, or come too soon, is refused" with scenarios {
+  with_tool(() => {
+    (options, earliest, reason) = each(
+      ("", 3, "the groups that it depends on have to move first"),
+      ("--book fraud 5", 5, "it depends on fraud, which is booked for wave 5"),
+      ("--book audit 5", 7, "it depends on audit, which is booked for wave 5"),
+      ("--book audit 5 --silent customers", 7, "it depends on audit, which is booked for wave 5"),
+    )
+
+    expect run_command("bank --book cards 2 {options}") == refusal(
+      "cards is booked for wave 2, but can't move before wave {earliest}, since {reason}"
+    )
+  })
+}

@@ -1,6 +1,7 @@
 // Words a run's outcome for people.
+import ./bookings { Clash }
 import ./bridges { Bridge, Need }
-import ./diagram { Service }
+import ./diagram { Bookings, Service }
 import ./plan { Group, GroupLimit, Plan }
 import ./simulation { Outcome }
 import ./suggestions
@@ -8,14 +9,20 @@ import ./suggestions
 pub const patience_hint =
   "An unanswered agent may only be slow. If it's running, try a greater --patience."
 
-pub fn plan_text(found: Plan, names: [Text], bridged: [Bridge], max_group: GroupLimit?) -> Text {
+pub fn plan_text(
+  found: Plan,
+  names: [Text],
+  booked: Bookings,
+  bridged: [Bridge],
+  max_group: GroupLimit?,
+) -> Text {
   var text = "", last_heading = ""
   for index, group in found.groups {
     heading = if group.wave is some(wave) { "Wave {wave}" } else { "Incomplete: no wave yet" }
     if heading != last_heading { text.add("{heading}\n") }
     last_heading = heading
     text.add("  Group {index + 1}: {join(group.members, names, ", ")}\n")
-    for line in details(group, names) { text.add("    {line}\n") }
+    for line in details(group, names, booked) { text.add("    {line}\n") }
     if max_group is some(limit) and group.is_too_large(limit) {
       text.add("    too large: {group.members.size.with_commas()} services\n")
     }
@@ -34,6 +41,16 @@ pub fn plan_text(found: Plan, names: [Text], bridged: [Bridge], max_group: Group
   text
 }
 
+pub fn clash_text(clash: Clash, names: [Text], booked: Bookings) -> Text {
+  reason = match clash.earliest.set_by {
+    some(other) => "it depends on {names[other]}, which is booked for wave {booked[other]}"
+    none => "the groups that it depends on have to move first"
+  }
+
+  booking = "{names[clash.service]} is booked for wave {clash.booked}"
+  "{booking}, but can't move before wave {clash.earliest.wave}, since {reason}"
+}
+
 pub fn traffic_line(outcome: Outcome) -> Text {
   ticks = outcome.ticks.with_noun("tick", "ticks")
   messages = outcome.sent.with_noun("message", "messages")
@@ -41,8 +58,12 @@ pub fn traffic_line(outcome: Outcome) -> Text {
   "Simulated {ticks}, {messages} ({outcome.lost.with_commas()} lost) and {crashes}."
 }
 
-fn details(group: Group, names: [Text]) -> List<Text> {
+fn details(group: Group, names: [Text], booked: Bookings) -> List<Text> {
   var lines = List<Text>()
+  for member in group.members {
+    if booked.get(member) is some(wave) { lines.push("booked: {names[member]} for wave {wave}") }
+  }
+
   if group.cycle is some(cycle) {
     lines.push("cycle: {join(cycle + [cycle[0]], names, " -> ")}")
   }

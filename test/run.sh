@@ -35,6 +35,7 @@ expect_text err 'no such file or folder'
 
 expect_exit 0 "$PROGRAM" --help
 expect_text out usage
+expect_text out '--book NAME WAVE'
 
 expect_exit 1 "$PROGRAM" in --silent c
 expect_text out 'waiting for: c'
