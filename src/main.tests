@@ -2,7 +2,7 @@
 import random
 import server/scenarios { CommandResult, run_command, start_command, write_file }
 import /test/reference { Bank }
-import ./model { Call, Small }
+import ./model { Booking, Call, Small }
 
 const bank: [u8] = embed "../examples/bank.txt"
 
@@ -347,6 +347,7 @@ fn expect_reference_output(tried: Bank, seed: u16) {
     result = run_command("{faults} {tried.options().join(" ")}", input: tried.text())
     expect result.stdout == tried.expected_output()
     expect result.exit_code == tried.exit_code()
+    if tried.refusal() is some(start) { expect result.stderr.starts_with(start) }
   })
 }
 
@@ -784,4 +785,26 @@ test "a booking that would split a group, or come too soon, is refused" with sce
       "cards is booked for wave 2, but can't move before wave {earliest}, since {reason}"
     )
   })
+}
+
+test "a plan or a refusal with bookings matches the reference" (
+  calls: List<Call>,
+  bridged: Call?,
+  first: Booking,
+  others: [Booking?; 2],
+  quiet: [Small?; 2],
+  seed: u16,
+) with scenarios {
+  extra = [bridged].filter_map(slot => slot.map(call => (Size(call.from), Size(call.to))))
+  booked = others.filter_map(slot => slot) + [first]
+  small = Bank {
+    names: awkward_names,
+    calls: calls.map(call => (Size(call.from), Size(call.to))) + extra,
+    bridges: extra.filter(((from, to)) => from != to),
+    silent: quiet.filter_map(service => service.map(number => Size(number))),
+    max_group: 2,
+    booked: Map.of(booked, booking => (Size(booking.service), Int(booking.wave))),
+  }
+
+  expect_reference_output(small, seed)
 }

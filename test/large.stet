@@ -48,6 +48,17 @@ fn bridged_tangle() -> Bank {
   Bank { ..bank, bridges: bank.calls.filter(((from, to)) => from != to and from % 30 == 0) }
 }
 
+// Every service is booked, with 2,000 waves from each layer to the next.
+fn booked_layers() -> Bank {
+  waves = List.filled_by(5000, at => (Size(at), 2000 * (at / 100 + 1)))
+  Bank { ..layers(), booked: Map.of_pairs(waves) }
+}
+
+// The top's booking is one wave too soon for that of the silent service at the bottom.
+fn overbooked_chain() -> Bank {
+  Bank { ..chain(), silent: [0], booked: Map.of_pairs([(0, 98_002), (1999, 100_000)]) }
+}
+
 // `last_line` is worked out by hand, as a check on the reference.
 fn check(shape: Str, bank: Bank, last_line: Str? = none) {
   output = output_for(shape, bank)
@@ -87,4 +98,10 @@ fn main() {
   check("broken tangle", Bank { ..tangle(), silent: List.filled_by(30, at => Size(100 * at)) })
   check("ring that's just too large", Bank { ..ring(), max_group: 1999 })
   check("bridged tangle", Bank { ..bridged_tangle(), max_group: 10 })
+  check(
+    "booked layers",
+    booked_layers(),
+    "Complete: 5,000 services in 1,000 groups and 100,000 waves.",
+  )
+  check("overbooked chain", overbooked_chain())
 }

@@ -8,6 +8,7 @@ pub data Bank {
   bridges: List<(Size, Size)> = [],  // Each is one of the calls, between different services.
   silent: List<Size> = [],
   max_group: Int? = none,
+  booked: Map<Size, Int> = Map(),
 }
 
 // The input for the program, with a line for each bridge, each call and each service.
@@ -20,15 +21,38 @@ pub fn Bank.text(self) -> Text {
 
 pub fn Bank.options(self) -> List<Text> {
   limit: List<Text> = if @max_group is some(most) { ["--max-group", "{most}"] } else { [] }
-  limit + @silent.flat_map(service => ["--silent", @names[service]])
+  var options = limit + @silent.flat_map(service => ["--silent", @names[service]])
+  for service, wave in @booked { options.append(["--book", @names[service], "{wave}"]) }
+  options
 }
 
 pub fn Bank.exit_code(self) -> Int {
-  if @silent.is_empty() { 0 } else { 1 }
+  if @refusal() is not none { 2 } else if @silent.is_empty() { 0 } else { 1 }
+}
+
+// How standard error begins, if a booking can't be kept.
+pub fn Bank.refusal(self) -> Text? {
+  if @booked.is_empty() { return none }
+
+  var earliest = Map<Size, Int>()
+  for group in @groups() {
+    for member in group.members { earliest[member] = group.earliest }
+  }
+
+  for service in @by_name(@booked.keys()) {
+    if earliest.get(service) is some(wave) and wave != @booked[service] {
+      booking = "{@names[service]} is booked for wave {@booked[service]}"
+      return "convoy: {booking}, but can't move before wave {wave},"
+    }
+  }
+
+  none
 }
 
 // The whole of standard output, given enough patience.
 pub fn Bank.expected_output(self) -> Text {
+  if @refusal() is not none { return "" }
+
   groups = @groups()
   var lines = List<Text>(), suggested = List<Text>()
   for index, group in groups {
@@ -37,6 +61,10 @@ pub fn Bank.expected_output(self) -> Text {
     }
 
     lines.push("  Group {index + 1}: {@listed(group.members)}")
+    for member in @by_name(group.members.filter(service => @booked.has(service))) {
+      lines.push("    booked: {@names[member]} for wave {@booked[member]}")
+    }
+
     if not group.cycle.is_empty() {
       lines.push("    cycle: {group.cycle.map(service => @names[service]).join(" -> ")}")
     }
@@ -65,7 +93,8 @@ data Group {
   cycle: List<Size>,
   is_in_doubt: Bool,
   causes: List<Size>,
-  reached: Int,  // How many services it reaches. A group reaches more than any that it calls.
+  reached: Int,       // How many services it reaches. A group reaches more than any that it calls.
+  earliest: Int = 1,  // It can't move before this wave, whatever the silent agents would say.
   wave: Int? = none,
 }
 
@@ -96,14 +125,18 @@ fn Bank.groups(self) -> List<Group> {
     })
   }
 
-  var waves = Map<Size, Int>()
+  finished = Set.of(groups.filter(group => not group.is_in_doubt).flat_map(group => group.members))
+  var earliest = List.filled_by(@names.size, service => @booked.get(service) else 1)
   groups.sort_by(group => group.reached)
   for edit group in groups {
-    if group.causes.size > 0 { continue }
-    called = group.members.flat_map(member => callees[member])
-    wave = 1 + (called.filter_map(callee => waves.get(callee)).max() else 0)
-    group.wave = wave
-    for member in group.members { waves[member] = wave }
+    inside = Set.of(group.members)
+    for other in group.members + group.members.flat_map(member => callees[member]) {
+      moves_first = not inside.has(other) and (finished.has(other) or not group.is_in_doubt)
+      group.earliest = max(group.earliest, earliest[other] + if moves_first { 1 } else { 0 })
+    }
+
+    if group.causes.is_empty() { group.wave = group.earliest }
+    for member in group.members { earliest[member] = group.earliest }
   }
 
   groups.sorted_by(group => (group.wave is none, group.wave else 0, @sorted_names(group.members)))
@@ -179,7 +212,7 @@ fn Bank.suggestions(self, members: Set<Size>, most: Int) -> List<(Size, Size)> {
 fn Bank.last_lines(self, groups: [Group]) -> List<Text> {
   services = @names.size.with_noun("service", "services")
   if @silent.is_empty() {
-    waves = Set.of(groups.map(group => group.wave)).size.with_noun("wave", "waves")
+    waves = (groups.last()?.wave else 0).with_noun("wave", "waves")
     return ["Complete: {services} in {groups.size.with_noun("group", "groups")} and {waves}."]
   }
 
