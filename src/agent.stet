@@ -46,7 +46,8 @@ pub fn Agent.new(
   claim result.knowledge.service == service
   claim every truth: Diagram {
     if are_neighbors(truth, :upstream, service, callers)
-        and are_neighbors(truth, :downstream, service, callees) {
+        and are_neighbors(truth, :downstream, service, callees)
+        and booking == truth.bookings.get(service) {
       result.is_true(truth)
     }
   }

@@ -275,10 +275,29 @@ fn Answers.group(self, members: [Service]) -> Group {
 }
 
 fn Answers.reported_calls(self) -> List<(Service, Service)> {
+  claim every call: (Service, Service) {
+    result.has(call)
+      == (call.0 < @reports.size
+        and @reports[call.0] is some(report)
+        and report.links.callees.has(call.1))
+  }
+
   var found = List<(Service, Service)>()
   for caller, report in @reports {
+    invariant every call: (Service, Service) {
+      found.has(call)
+        == (call.0 < caller
+          and @reports[call.0] is some(earlier)
+          and earlier.links.callees.has(call.1))
+    }
+
     snapshot = report else continue
-    for callee in snapshot.links.callees.list() { found.push((caller, callee)) }
+    own = snapshot.links.callees.list().map(callee => (Service(caller), callee))
+    prove every callee: Service {
+      if snapshot.links.callees.has(callee) { own.has((caller, callee)) }
+    }
+
+    found.extend(own)
   }
 
   found

@@ -3,7 +3,8 @@ import bitset { BitSet }
 import ./diagram { BookedWave, Diagram, Service }
 import ./labels { Labels }
 import ./truth {
-  are_neighbors, are_together, calls, can_move_by, is_wave, reaches, stays_on_its_side,
+  are_neighbors, are_together, calls, can_move_by, is_booked_after, is_wave, reaches,
+  stays_on_its_side,
 }
 
 part proofs/knowledge
@@ -24,6 +25,10 @@ pub spec fn Knowledge.is_true(self, truth: Diagram) -> Bool {
     and @upstream.is_true(truth, :upstream, @service)
     and @earliest_wave >= 1
     and not can_move_by(truth, @service, @earliest_wave - 1)
+    and not is_booked_after(truth, @service, @earliest_wave)
+    and (every member: Int {
+      if @counted.has(member) { not is_booked_after(truth, member, @earliest_wave) }
+    })
     and every member: Int, callee: Int {
       if @counted.has(member) and calls(truth, member, callee) { @allows_for(truth, callee) }
     }
@@ -43,7 +48,8 @@ pub fn Knowledge.new(
   claim result.service == service
   claim every truth: Diagram {
     if are_neighbors(truth, :upstream, service, callers)
-        and are_neighbors(truth, :downstream, service, callees) {
+        and are_neighbors(truth, :downstream, service, callees)
+        and booking == truth.bookings.get(service) {
       result.is_true(truth)
     }
   }

@@ -91,6 +91,8 @@ fn scenario(options: Options, truth: Diagram) -> Scenario {
 
 // Returns the exit code, which says whether the plan is complete.
 fn run(options: Options) -> u8 {
+  claim before printout.plan_text(found, _, booked, _, _) { bookings.are_kept(found, booked) }
+
   var truth = read_diagram(options.file)
   add_bookings(options, edit truth)
   outcome = simulation.run(truth, scenario(options, truth))

@@ -79,6 +79,13 @@ pub spec fn Plan.places_all(self, service_count: Int) -> Bool {
   }
 }
 
+pub spec fn Plan.has_true_calls(self, truth: Diagram) -> Bool {
+  opaque
+  every call: (Service, Service) {
+    @reported_calls.has(call) == (calls(truth, call.0, call.1) and not @unanswered.has(call.0))
+  }
+}
+
 pub spec fn Group.calls_out_to(self, truth: Diagram, callee: Int) -> Bool {
   not @has(callee) and any member in @members { calls(truth, member, callee) }
 }
@@ -260,6 +267,10 @@ pub fn Plan.new(take reports: List<Frozen<Snapshot>?>) -> Plan {
     if are_true(old reports, truth) { result.lists_callees_first(truth) }
   }
 
+  claim every truth: Diagram {
+    if are_true(old reports, truth) { result.has_true_calls(truth) }
+  }
+
   answers = Answers(reports)
   var groups = answers.groups()
   groups.sort_by(group => (group.wave is none, group.wave else 0))
@@ -295,6 +306,9 @@ pub fn Plan.is_complete(self) -> Bool {
 // Where each service's group is in the plan. An unanswered service has none.
 pub fn Plan.group_positions(self) -> Map<Service, Size> {
   claim every service, at in result { at < @groups.size and @groups[at].has(service) }
+  claim every group in @groups {
+    every member in group.members { result.has(member) }
+  }
 
   var places = Map<Service, Size>()
   for at, group in @groups {

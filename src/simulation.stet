@@ -49,6 +49,7 @@ spec fn Simulation.is_true(self, truth: Diagram) -> Bool {
 // The same diagram and scenario always give the same outcome.
 pub fn run(truth: Diagram, scenario: Scenario) -> Outcome {
   claim result.plan.is_true(truth)
+  claim result.plan.has_true_calls(truth)
   claim result.plan.lists_each_once(truth.names.size)
   claim result.plan.lists_waves_in_order() and result.plan.lists_callees_first(truth)
   claim result.plan.names_true_causes(truth)

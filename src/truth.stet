@@ -60,15 +60,21 @@ pub spec fn group_fits(truth: Diagram, service: Int, limit: Int) -> Bool {
   }
 }
 
-// Whether a wave leaves enough earlier ones for all the other groups that the service reaches.
+pub spec fn is_booked_after(truth: Diagram, service: Int, wave: Int) -> Bool {
+  Size.of(service) is some(key) and truth.bookings.get(key) is some(booked) and booked > wave
+}
+
+// Whether a wave leaves enough earlier ones for all the other groups that the service reaches, with
+// nothing moved before its booking.
 pub spec fn can_move_by(truth: Diagram, service: Int, wave: Int) -> Bool {
   opaque
 
   decreases wave
 
   wave >= 1 and every other: Int {
-    if reaches(truth, service, other) and not reaches(truth, other, service) {
-      can_move_by(truth, other, wave - 1)
+    if reaches(truth, service, other) {
+      not is_booked_after(truth, other, wave)
+        and (reaches(truth, other, service) or can_move_by(truth, other, wave - 1))
     }
   }
 }
@@ -76,6 +82,21 @@ pub spec fn can_move_by(truth: Diagram, service: Int, wave: Int) -> Bool {
 // Whether this is the first wave in which the service can move.
 pub spec fn is_wave(truth: Diagram, service: Int, wave: Int) -> Bool {
   can_move_by(truth, service, wave) and not can_move_by(truth, service, wave - 1)
+}
+
+// Whether the services that have a wave could move in it, however those waves were chosen. None is
+// before its booking, or shares a wave with a callee that's outside its group, or comes before any.
+pub spec fn is_workable(truth: Diagram, waves: [Int?]) -> Bool {
+  waves.size == truth.names.size
+    and (every service, slot in waves {
+      if slot is some(wave) { wave >= 1 and not is_booked_after(truth, service, wave) }
+    })
+    and every caller: Int, callee: Int {
+      if calls(truth, caller, callee) and waves[caller] is some(wave) {
+        waves[callee] is some(before)
+          and (before < wave or (before == wave and reaches(truth, callee, caller)))
+      }
+    }
 }
 
 // Whether `next` carries a cycle on from the service, if there is one: to another member if the

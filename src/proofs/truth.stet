@@ -149,6 +149,55 @@ pub proof fn callees_come_first(
   claim other_wave < wave
 }
 
+proof fn waves_fall_within(
+  truth: Diagram,
+  waves: [Int?],
+  from: Int,
+  wave: Int,
+  to: Int,
+  steps: Int,
+) {
+  require is_workable(truth, waves), 0 <= from < waves.size, waves[from] == wave
+  require reaches_within(truth, from, to, steps)
+  decreases steps
+  claim 0 <= to < waves.size
+    and waves[to] is some(before)
+    and (before < wave or (before == wave and reaches(truth, to, from)))
+
+  if from != to {
+    prove every next: Int {
+      if calls(truth, from, next) and reaches_within(truth, next, to, steps - 1) {
+        0 <= to < waves.size
+          and waves[to] is some(before)
+          and (before < wave or (before == wave and reaches(truth, to, from)))
+      }
+    } by {
+      if waves[next] is some(next_wave) {
+        waves_fall_within(truth, waves, next, next_wave, to, steps - 1)
+      }
+    }
+  }
+}
+
+// No choice of waves moves a service sooner than `can_move_by` allows.
+pub proof fn workable_wave_is_late_enough(truth: Diagram, waves: [Int?], service: Int, wave: Int) {
+  require is_workable(truth, waves), 0 <= service < waves.size, waves[service] == wave
+  decreases wave
+  claim can_move_by(truth, service, wave)
+
+  prove every other: Int, steps: Steps {
+    if reaches_within(truth, service, other, steps.count) {
+      not is_booked_after(truth, other, wave)
+        and (reaches(truth, other, service) or can_move_by(truth, other, wave - 1))
+    }
+  } by {
+    waves_fall_within(truth, waves, service, wave, other, steps.count)
+    if waves[other] is some(before) and before < wave {
+      workable_wave_is_late_enough(truth, waves, other, before)
+    }
+  }
+}
+
 proof fn first_call_away(truth: Diagram, from: Int, to: Int, steps: Int) {
   require reaches_within(truth, from, to, steps), from != to
   decreases steps
