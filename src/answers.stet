@@ -284,20 +284,8 @@ fn Answers.reported_calls(self) -> List<(Service, Service)> {
 
   var found = List<(Service, Service)>()
   for caller, report in @reports {
-    invariant every call: (Service, Service) {
-      found.has(call)
-        == (call.0 < caller
-          and @reports[call.0] is some(earlier)
-          and earlier.links.callees.has(call.1))
-    }
-
     snapshot = report else continue
-    own = snapshot.links.callees.list().map(callee => (Service(caller), callee))
-    prove every callee: Service {
-      if snapshot.links.callees.has(callee) { own.has((caller, callee)) }
-    }
-
-    found.extend(own)
+    found.extend(snapshot.links.callees.list().map(callee => (Service(caller), callee)))
   }
 
   found

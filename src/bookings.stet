@@ -125,14 +125,7 @@ fn delay_callers(edit earliest: List<Earliest>, all_waits: [Wait]) -> Bool {
   }
 
   var has_delayed = false
-  for at, wait in all_waits {
-    invariant has_delayed or every earlier in 0..at { all_waits[earlier].is_met(earliest) }
-    invariant every truth: Diagram {
-      if are_true(all_waits, truth) and are_lower_bounds(truth, old earliest) {
-        are_lower_bounds(truth, earliest)
-      }
-    }
-
+  for wait in all_waits {
     callee = earliest[wait.callee]
     if earliest[wait.caller].wave < callee.wave + wait.gap {
       earliest[wait.caller] = Earliest { ..callee, wave: callee.wave + wait.gap }

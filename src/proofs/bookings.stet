@@ -58,6 +58,8 @@ proof fn placed_service_can_move(
 
   spec waves = range_list(0, earliest.size)
     .map(other => if is_placed(found, other) { some(earliest[other].wave) } else { none })
+
+  // The placed services call only each other, so their waves are workable by themselves.
   prove every caller: Int, callee: Int {
     if is_placed(found, caller) and calls(truth, caller, callee) { is_placed(found, callee) }
   }
