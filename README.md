@@ -66,18 +66,40 @@ It's `needed in wave 3` if both ends have that wave, in different groups. It's `
 
 For 10,000 services with four random calls each, suggesting added between 1 and 5 s, for N from 1 to 9,000. Pasting the suggestions in makes a deeper diagram, which is slower to plan: with N = 100, it had 538 waves and took 26 s.
 
+## Bookings
+`--book NAME WAVE` puts a service in a wave from 1 to 100,000, and can be repeated. The rest of its group moves with it, and their callers move later. Every other service still moves as early as it can. An empty wave has no heading, but it's counted.
+
+    $ tmp/main examples/bank.txt --book web 6
+    ...
+    Wave 4
+      Group 8: mobile
+    Wave 6
+      Group 9: web
+        booked: web for wave 6
+    Complete: 12 services in 9 groups and 6 waves.
+
+A booking that can't be used is bad input, and no plan is printed. That's an unknown name, a wave out of range, different waves for one service or one group, or a wave that leaves too few earlier ones for the groups that it calls:
+
+    $ tmp/main examples/bank.txt --book web 6 --book login 6
+    convoy: web is booked for wave 6, but can't move before wave 7, since it depends on login, which is booked for wave 6
+
+Bridging a call lets its caller be booked sooner. But breaking up a group can take more waves, so a booking may be refused once suggestions are pasted in.
+
+A booked service that's waiting for an unanswered agent gets no wave. Its booking is refused if the calls that were reported already rule it out. Otherwise it's shown, and may still be refused once that agent answers.
+
 ## How it works
 1. Each agent passes labels forward to its callees and backward to its callers. It tracks which services have been named and which have been heard from, so it knows when there are no more (src/labels.stet).
-2. The labels that come from both directions are its group. The members pool the waves of their calls out of the group, and take the next wave (src/knowledge.stet, src/agent.stet).
+2. The labels that come from both directions are its group. The members pool the waves of their calls out of the group, and take the next wave, or a member's booking if that's later (src/knowledge.stet, src/agent.stet).
 3. An agent saves what it learns, and repeats its news until each neighbor confirms it (src/node.stet).
 4. A collector gathers the agents' reports, and never tells them anything. Each report names one call inside its group, and following those gives the sample cycle. A report also says which calls aren't settled yet, so the collector can tell whether a dead agent is still needed (src/collector.stet, src/answers.stet, src/plan.stet).
 5. No labels pass over a bridged call. The bridges are listed from the diagram and the plan, so none is missed when its agents are unanswered (src/bridges.stet). Suggestions use only the calls that a group's members reported (src/suggestions.stet, src/paths.stet).
+6. Before a plan is printed, the bookings are checked against the calls that the agents reported (src/bookings.stet).
 
 ## What's proved and what's tested
 These are proved of the plan from any run that ends, for every diagram, seed and mix of faults. The claims are on `run` in src/simulation.stet, and their terms are in src/plan.stet and src/truth.stet. Here, a call means one that isn't bridged.
 - Every service is listed exactly once, in a group or as unanswered. A plan is called complete exactly when every service has a wave.
 - A finished group has exactly the services that can each reach the other. An unfinished one never joins services that can't.
-- A group's wave is the earliest possible, and the waves are listed in order. If a group has a wave, every other group that it calls has an earlier one, and is listed before it.
+- A group's wave is the earliest possible with nothing moved before its booking, and the waves are listed in order. If a group has a wave, every other group that it calls has an earlier one, and is listed before it.
 - A group that has an unanswered member isn't finished, and one that reaches an unanswered agent has no wave.
 - A group is only ever "waiting for" unanswered agents that it depends on, and it names all those that it calls directly.
 - A finished group of several services shows a cycle of at least two, and a single finished service that calls itself shows that. Each step of any sample cycle is a real call between the group's listed members, and none comes up twice.
@@ -89,8 +111,12 @@ These are proved of such a plan's bridges and suggestions, in src/bridges.stet a
 - Bridging all of a finished group's suggestions leaves its members in groups of N at most, and leaving out any one of them doesn't.
 - Two runs that both finish a group give it the same suggestions.
 
+These are proved of bookings, in src/bookings.stet and on `run` in src/main.stet:
+- A plan that's passed on to be printed lists no booked service in any wave but its booked one.
+- If a booking is refused because its service "can't move before" some wave, that's true. No choice of waves would keep all the bookings, with each group together and after those that it calls.
+
 These are proved of the agents, throughout every run:
-- Each is started with exactly its own callers and callees.
+- Each is started with exactly its own callers, callees and booking.
 - Its labels and receipts go out in its own name, and only to those neighbors, and it gets none from anyone else. Its only other messages are reports to the collector.
 
 The limits in package.stet have the compiler check that only the simulation makes an agent, and that only its node hands it anything to learn. Nothing but review would stop a change that gave the agents' code the whole diagram as a new argument.
@@ -103,6 +129,7 @@ The proofs start from a list of calls between numbered services, and stop at the
 - The simulation does lose, delay and repeat messages, and crash and stop agents, as the options ask.
 - Which bridges are "incomplete", and that one inside a group is "not needed".
 - The suggestions are those that the order of loads gives, and an unfinished group gets none. `--max-group` only adds lines to the plan.
-- Reading the diagram, its bridges and the options, printing the plan, its bridges, its suggestions and the hint about `--patience`, and the exit code. That each name keeps to the rules above is checked on every run.
+- A booking is refused even when its group has no wave, if the reported calls rule it out. Which bookings a refusal names.
+- Reading the diagram, its bridges and the options, printing the plan, its bookings, its bridges, its suggestions and the hint about `--patience`, and the exit code. That each name keeps to the rules above is checked on every run.
 
-Plans for generated diagrams of seven services are compared with a plain model (src/model.tests), under storms, deaths and too little patience. All that the command prints is compared with a separate reference (test/reference.stet), for generated diagrams of up to 140 services, and through the built program for nine large ones of up to 10,000. slow/estate.stet, which is run by hand, times the suggestions for 10,000 services and pastes them in.
+Plans for generated diagrams of seven services are compared with a plain model (src/model.tests), under storms, deaths and too little patience. All that the command prints is compared with a separate reference (test/reference.stet), for generated diagrams of up to 140 services, and through the built program for eleven large ones of up to 10,000. slow/estate.stet, which is run by hand, times the suggestions for 10,000 services and pastes them in.
