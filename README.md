@@ -96,40 +96,44 @@ A booked service that's waiting for an unanswered agent gets no wave. Its bookin
 6. Before a plan is printed, the bookings are checked against the calls that the agents reported (src/bookings.stet).
 
 ## What's proved and what's tested
-These are proved of the plan from any run that ends, for every diagram, seed and mix of faults. The claims are on `run` in src/simulation.stet, and their terms are in src/plan.stet and src/truth.stet. Here, a call means one that isn't bridged.
-- Every service is listed exactly once, in a group or as unanswered. A plan is called complete exactly when every service has a wave.
-- A finished group has exactly the services that can each reach the other. An unfinished one never joins services that can't.
-- A group's wave is the earliest possible with nothing moved before its booking, and the waves are listed in order. If a group has a wave, every other group that it calls has an earlier one, and is listed before it.
-- A group that has an unanswered member isn't finished, and one that reaches an unanswered agent has no wave.
-- A group is only ever "waiting for" unanswered agents that it depends on, and it names all those that it calls directly.
-- A finished group of several services shows a cycle of at least two, and a single finished service that calls itself shows that. Each step of any sample cycle is a real call between the group's listed members, and none comes up twice.
-- If two runs both finish a service's group, it has the same members, and if both give it a wave, that's the same too.
+The proofs cover every diagram, seed and mix of faults. They start once the calls, bridges and bookings have been read, and stop before anything is printed. Here, a call means one that isn't bridged, and a service *reaches* another if a chain of calls leads to it. A group is *finished* once all its members are known.
 
-These are proved of such a plan's bridges and suggestions, in src/bridges.stet and src/suggestions.stet:
-- Every bridge gets an answer. If it's "not needed" and its caller has a wave, the callee is in the same group or an earlier wave.
-- A needed bridge's waves are those of its caller and its callee, so two runs that both call it needed give the same waves.
+Proved of the plan (`run` in src/simulation.stet, with its terms in src/plan.stet and src/truth.stet):
+- Every service is listed exactly once, in a group or as unanswered. A plan is complete exactly when every service has a wave.
+- The members of a group all reach each other, and a finished group leaves out no service that belongs in it.
+- If a group has a wave, every other group that it calls has an earlier one. The waves are listed in order.
+- A group's wave is the earliest that its calls allow, with no service moved before its booking.
+- A group with an unanswered member isn't finished, and one that reaches an unanswered agent has no wave.
+- "Waiting for" names every unanswered agent that the group calls directly. It names only unanswered agents that the group reaches, or that might be members of it.
+- A sample cycle is made of real calls between the group's listed members, and repeats none of them. A finished group that has a cycle shows one, with at least two services if the group has several.
+- Two runs of the same diagram and bookings never disagree about a finished group's members or a service's wave, whatever their faults.
+
+Proved of bridges and suggestions (src/bridges.stet, src/suggestions.stet):
+- No bridge is left out, though its answer may be "incomplete".
+- If a bridge is "not needed" and its caller has a wave, the callee is in the same group or an earlier wave.
+- A needed bridge runs from its caller's wave to its callee's, whatever the faults.
 - Bridging all of a finished group's suggestions leaves its members in groups of N at most, and leaving out any one of them doesn't.
-- Two runs that both finish a group give it the same suggestions.
+- Faults never change a finished group's suggestions.
 
-These are proved of bookings, in src/bookings.stet and on `run` in src/main.stet:
-- A plan that's passed on to be printed lists no booked service in any wave but its booked one.
-- If a booking is refused because its service "can't move before" some wave, that's true. No choice of waves would keep all the bookings, with each group together and after those that it calls.
+Proved of bookings (src/bookings.stet, and `run` in src/main.stet):
+- No plan gives a booked service any wave but its booked one.
+- If the check on bookings finds one too early, no choice of waves could keep them all, with each group together and after those that it calls.
 
-These are proved of the agents, throughout every run:
-- Each is started with exactly its own callers, callees and booking.
-- Its labels and receipts go out in its own name, and only to those neighbors, and it gets none from anyone else. Its only other messages are reports to the collector.
+Proved of the agents, throughout every run:
+- Each starts with exactly its own callers, callees and booking.
+- Each sends only in its own name, and only to its callers, its callees and the collector. It hears only from its callers and callees.
 
-The limits in package.stet have the compiler check that only the simulation makes an agent, and that only its node hands it anything to learn. Nothing but review would stop a change that gave the agents' code the whole diagram as a new argument.
+The compiler also checks, by the limits in package.stet, that only the simulation makes an agent, and that an agent learns only through its node. Nothing but review would stop a change that handed the agents the whole diagram.
 
-The proofs start from a list of calls between numbered services, and stop at the plan, before it's printed. They don't say that a run ends, or that it never panics, and a plan that called every agent unanswered would meet them. So the rest is only tested:
-- The agents do finish, given enough patience, and then the sample cycles and the order within a wave don't depend on the faults either.
-- Given enough patience, the agents that are called unanswered are just the silent or dead ones that reported no wave, or that a live agent with no wave still needs. They hold up only what depends on them, and every group with no wave names one. With too little, live ones are called unanswered too.
-- An agent that dies once it has reported its wave and passed it on changes nothing in the plan.
-- "Waiting for" also names the nearest unanswered agents that a group reaches through other services, and those that may be members of it.
-- The simulation does lose, delay and repeat messages, and crash and stop agents, as the options ask.
+The proofs don't say that a run ends, that it never panics, or that it finds anything: a plan that called every agent unanswered would meet them. These are only tested:
+- Reading the diagram, its bridges and the options. That includes the rules for names, that each `--book` gets to the service that it names, and that two waves for one service are refused.
+- All that's printed, and the exit code. That includes the wording of a refusal, and which bookings it names.
+- Given enough patience, the agents do finish, and faults don't change the sample cycles or the order within a wave.
+- Given enough patience, only silent or dead agents are called unanswered, and not one that had reported its wave and passed on all that the others need. They hold up only what depends on them, and every group with no wave names one. With too little patience, live agents are called unanswered too.
+- "Waiting for" also names the nearest unanswered agents that a group reaches through other services, and those that might be members of it.
 - Which bridges are "incomplete", and that one inside a group is "not needed".
-- The suggestions are those that the order of loads gives, and an unfinished group gets none. `--max-group` only adds lines to the plan.
-- A booking is refused even when its group has no wave, if the reported calls rule it out. Which bookings a refusal names.
-- Reading the diagram, its bridges and the options, printing the plan, its bookings, its bridges, its suggestions and the hint about `--patience`, and the exit code. That each name keeps to the rules above is checked on every run.
+- The suggestions follow the order of loads, and an unfinished group gets none. `--max-group` only adds lines to the plan.
+- Which bookings are refused when their service has no wave. Not every impossible one is, so a `booked` line under "no wave yet" doesn't mean that the date can be kept.
+- The simulation does lose, delay and repeat messages, and crash and stop agents, as the options ask.
 
 Plans for generated diagrams of seven services are compared with a plain model (src/model.tests), under storms, deaths and too little patience. All that the command prints is compared with a separate reference (test/reference.stet), for generated diagrams of up to 140 services, and through the built program for eleven large ones of up to 10,000. slow/estate.stet, which is run by hand, times the suggestions for 10,000 services and pastes them in.
