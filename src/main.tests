@@ -63,6 +63,26 @@ test "bad input is refused" with scenarios {
   })
 }
 
+test "an arrow with no callee on its line is refused" with scenarios {
+  with_tool(() => {
+    (input, number) = each(
+      ("{bank.utf8_lossy().cut_text(" accounts, audit").0}", 10),
+      ("wiki\na -> # callees below\n  b\nb ->\n  a\n", 2),
+    )
+
+    advice = "a service with no calls is written as its name alone"
+    expect run_command("", input: input)
+      == refusal("line {number}: there's no callee after ->, and {advice}")
+  })
+}
+
+test "a diagram with no services is refused" with scenarios {
+  with_tool(() => {
+    input = each("", "# exported today\n\n")
+    expect run_command("", input: input) == refusal("the diagram has no services")
+  })
+}
+
 test "a diagram that's pasted from another tool is refused" with scenarios {
   with_tool(() => {
     (input, message) = each(
