@@ -75,6 +75,8 @@ data Entry { caller: Name, callees: List<Name>, is_bridge: Bool }
 // Reads lines such as "payments -> ledger, fraud # a comment" and "payments ~> fraud". Names are
 // kept in NFC, so that an accent is the same whether it was written as one character or two.
 pub fn parse(text: Str) -> Diagram {
+  claim if succeeds { result.names.size > 0 }
+
   var entries = List<Entry>(), bridge_lines = List<(Int, Entry)>()
   for index, line in unicode.nfc(text).lines() {
     found = parse_line(line) catch fault { fail BadLine { number: index + 1, fault } }

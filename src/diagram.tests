@@ -1,4 +1,4 @@
-import ./model { Call, diagram_of }
+import ./model { Call, Small, diagram_of }
 
 test "services are numbered by name, and each call is known at both ends" {
   expect parse("web -> pay, accounts\npay -> accounts\nalone\n") == Diagram {
@@ -151,6 +151,65 @@ test "the calls that are read are just those written, or else the text is refuse
   }
 
   expect found == expected
+}
+
+// What may come between an arrow or a comma and the callee after it.
+table Gap      | text: Str {
+  nothing      | ""
+  space        | " \t"
+  line_break   | "\n  "
+  with_comment | " # see below\r\n  "
+}
+
+data Callee { gap: Gap, service: Small }
+data Row { caller: Small, callees: [Callee?; 3] }
+
+// Each name is one letter, since a name that's cut short can't be told from a shorter one.
+fn letter(service: Small) -> Name { "{Char(u8(service) + 'a')}" }
+
+test "a diagram that's cut or wrapped is read only if each line ends with a name" (
+  rows: [Row; 3],
+) {
+  var text = "# exported today\n", names = List<Name>(), calls = Set<(Name, Name)>()
+  for index, row in rows {
+    line_number = index + 2
+    text.add(letter(row.caller))
+    names.push_unique(letter(row.caller))
+    expect_read_as(text, names, calls)
+    for at, callee in row.callees.filter_map(slot => slot) {
+      for char in "{if at == 0 { "->" } else { "," }}{callee.gap.text}".chars {
+        text.push_char(char)
+        expect is_refused_at(text, line_number)
+      }
+
+      text.add(letter(callee.service))
+      if callee.gap.text.has('\n') {
+        expect is_refused_at(text, line_number)
+        return
+      }
+
+      names.push_unique(letter(callee.service))
+      calls.add((letter(row.caller), letter(callee.service)))
+      expect_read_as(text, names, calls)
+    }
+
+    text.add("\n")
+  }
+}
+
+fn is_refused_at(text: Str, number: Int) -> Bool {
+  _ = parse(text) catch e { return e is BadLine(line) and line.number == number }
+  false
+}
+
+fn expect_read_as(text: Str, names: [Name], calls: Set<(Name, Name)>) {
+  found = parse(text)
+  var found_calls = Set<(Name, Name)>()
+  for caller, callees in found.callees {
+    for callee in callees { found_calls.add((found.names[caller], found.names[callee])) }
+  }
+
+  expect found.names == names.sorted() and found_calls == calls
 }
 
 test "any text is read or refused, and never panics" (text: Text) {
