@@ -10,7 +10,7 @@
 4. Every step of a sample cycle is a real, unbridged call inside its group, and a finished group that has a cycle shows one.
 5. Lost, late or repeated messages and crashes can delay the plan, but never change it. That includes the waves in which a bridge is needed, and a finished group's suggestions.
 6. An agent is told only its own callers, callees and booking, and learns the rest from their messages. Review is enough to stop a change that hands agents the whole diagram, so long as README.md says so.
-7. A line is either read as just the calls or the bridges that it shows, or refused. A bridge never adds a service or a call.
+7. A line is either read as just the calls or the bridges that it shows, or refused. An arrow needs a callee on its own line, and a diagram needs a service. A bridge never adds a service or a call.
 8. An agent that dies after it has reported its wave, and passed on all that the others need from it, changes nothing in the plan.
 9. Given enough patience, every group that has no wave names an unanswered agent that it's waiting for.
 10. Groups, waves, sample cycles and "waiting for" are just as if the bridged calls didn't exist.
@@ -24,8 +24,8 @@
 - "Depends on" has its narrow reading. A group's wave depends on every service that it reaches. Its membership is in doubt only if a member is unanswered, or if it both reaches an unanswered agent and is reached by one, since those two may call each other unseen. So a group can be finished and still have no wave.
 - A single service is a group. It has a cycle only if it calls itself.
 - Case matters in a name. Its letters and digits are Unicode's categories L and Nd, so `²` is refused. Its accents are Mn and Mc, and have to follow a letter, a digit or another accent. An invisible character is refused whatever its category.
-- A refusal gives the first bad line's number and one character at fault, with its code. An invisible one is given by its code alone, and a missing name has none.
-- A line with both arrows is refused like any other that doesn't read well, but an arrow in a comment doesn't count. Only once every line reads well is a `~>` line refused for naming no callee, a call to itself or a call that no `->` line gives. That refusal names the line's first such call, in place of a character.
+- A refusal gives the first bad line's number and one character at fault, with its code. An invisible one is given by its code alone, and a missing name or callee has none.
+- A line with both arrows is refused like any other that doesn't read well, but an arrow in a comment doesn't count. Only once every line reads well is a `~>` line refused for naming no callee, a call to itself or a call that no `->` line gives. That refusal names the line's first such call, in place of a character. A diagram with only `~>` lines is refused for the first of them, and not for having no services.
 - Every bridge in the diagram is listed, in order of caller and then callee, even if neither agent answered. It's `not needed` if both are listed in one group, even an unfinished one.
 - Suggestions are in order of group number, caller and callee. The count in `too large` has commas, as the last line's do.
 - A `--max-group` too large for a signed 64-bit integer is refused as out of range.

@@ -26,6 +26,8 @@ Build it with `stet build`, which writes tmp/main. The input is a file, or stand
 
 A name is made of letters and digits of any script, with their accents, and the signs `_ - . / : @ $ +`. It can't begin with `-`, or end with `-`, `.` or `:`. A `#` begins a comment at the start of a line, or after a space or a tab. Anything else, such as `a-->b`, `b;` or `c#-api`, is refused, with the line's number and the character at fault.
 
+A service with no calls is written as its name alone. A line with no callee after `->` is refused, and so is a diagram with no services, since either may have been cut short. Other cuts can't be noticed: a diagram that ends after a whole line, or in or just after a name, is planned as it stands.
+
 A misspelled name, or one with a look-alike letter from another script, can't be told from a real service. It's read as written, as a service of its own, and so can hide a cycle.
 
 Some faults are on by default, and `--help` lists the options. A count of messages, losses and crashes goes to standard error.

@@ -32,13 +32,15 @@ pub spec fn are_mirrored(lists: [List<Service>], others: [List<Service>]) -> Boo
   }
 }
 
+pub data NoServices {}
 pub data BadLine { number: Int, fault: Fault }
 
-// Every problem but a missing name has a character at fault, which its message leads up to.
+// If a problem has a character at fault, its message leads up to that.
 pub data Fault { problem: Problem, char: Char? }
 
 pub table Problem | message: Str {
   missing_name    | "a service's name is missing"
+  bare_arrow      | "-> needs a callee, and a service with no calls is written as its name alone"
   several_names   | "expected NAME or NAME -> CALLEE, CALLEE, with no spaces in a name, but found"
   unprintable     | "a name has a character that's invisible or can't be printed:"
   bad_character   | "a name can't have"
@@ -104,6 +106,7 @@ pub fn parse(text: Str) -> Diagram {
     })
   }
 
+  if names.is_empty() { fail NoServices {} }
   Diagram.of(names, calls, bridges)
 }
 
@@ -208,6 +211,8 @@ fn parse_entry(content: Str) -> Entry {
     return Entry { caller, callees: list.split(',').map(part => parse_name(part)), is_bridge }
   }
 
+  // A bridge with no callee is refused later, with the other bridges that can't be used.
+  if after is not none and not is_bridge { fail Fault { problem: :bare_arrow, char: none } }
   Entry { caller, callees: [], is_bridge }
 }
 

@@ -9,11 +9,11 @@ test "services are numbered by name, and each call is known at both ends" {
 }
 
 test "order, repeats, spacing and comments don't matter" {
-  expect parse("# the bank\r\n\r\nb->\r\n a\t-> c ,b,c # twice\na -> b") == parse("a -> b, c")
+  expect parse("# the bank\r\n\r\nb\r\n a\t-> c ,b,c # twice\na -> b") == parse("a -> b, c")
 }
 
 expect parse("a -> b # a stray CR\r\r\n\u{c}\n") == parse("a -> b")
-expect parse("").names.is_empty()
+expect parse("") fails NoServices {}
 expect parse("a -> a").callers == [[0]]
 expect parse("b -> d").find("d") == 1
 expect parse("b -> d").find("c") is none
@@ -29,6 +29,9 @@ fn is_refused(text: Str, number: Int, problem: Problem, char: Char?) -> Bool {
 
 expect is_refused("a\n\n-> b", 3, :missing_name, none)
 expect is_refused("a -> b,", 1, :missing_name, none)
+expect is_refused("->", 1, :missing_name, none)
+expect is_refused("a ~>\nb->\r\nc;", 2, :bare_arrow, none)
+expect is_refused("c;\nb ->", 1, :bad_character, ';')
 expect is_refused("a -> b c", 1, :several_names, ' ')
 expect is_refused("a, b -> c", 1, :several_names, ',')
 expect is_refused("a->b->c", 1, :several_names, '>')
@@ -167,9 +170,7 @@ data Row { caller: Small, callees: [Callee?; 3] }
 // Each name is one letter, since a name that's cut short can't be told from a shorter one.
 fn letter(service: Small) -> Name { "{Char(u8(service) + 'a')}" }
 
-test "a diagram that's cut or wrapped is read only if each line ends with a name" (
-  rows: [Row; 3],
-) {
+test "a diagram that's cut or wrapped is read only if each line ends with a name" (rows: [Row; 3]) {
   var text = "# exported today\n", names = List<Name>(), calls = Set<(Name, Name)>()
   for index, row in rows {
     line_number = index + 2
@@ -232,6 +233,7 @@ test "a line with both arrows is refused" {
   expect is_refused("a -> b, c\n{line}", 2, :both_arrows, '~')
 }
 
+expect parse("a ~> b") fails BadBridge { number: 1, .. }
 expect is_refused("a -> b\n~> b", 2, :missing_name, none)
 expect is_refused("a -> b\na ~> b,", 2, :missing_name, none)
 expect is_refused("a -> b\na ~> b#c", 2, :stray_hash, '#')

@@ -51,6 +51,7 @@ fn read_diagram(file: cli.File?) -> Diagram {
     fail Failure.bad_input(match e {
       diagram.BadLine(line) => "line {line.number}: {line.fault.message()}"
       diagram.BadBridge(line) => "line {line.number}: {line.fault.message()}"
+      diagram.NoServices(_) => "the diagram has no services"
     })
   }
 }

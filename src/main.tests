@@ -46,11 +46,10 @@ test "it prints the groups, their cycles and their waves" with scenarios {
   })
 }
 
-test "it reads standard input, which may be empty" with scenarios {
+test "it reads standard input" with scenarios {
   with_tool(() => {
     expect run_command("", input: "a").stdout
       == "Wave 1\n  Group 1: a\nComplete: 1 service in 1 group and 1 wave.\n"
-    expect run_command("", input: "").stdout == "Complete: 0 services in 0 groups and 0 waves.\n"
   })
 }
 
@@ -72,7 +71,7 @@ test "an arrow with no callee on its line is refused" with scenarios {
 
     advice = "a service with no calls is written as its name alone"
     expect run_command("", input: input)
-      == refusal("line {number}: there's no callee after ->, and {advice}")
+      == refusal("line {number}: -> needs a callee, and {advice}")
   })
 }
 
