@@ -565,6 +565,50 @@ test "a suggestion can be pasted into the diagram" with scenarios {
   })
 }
 
+test "a bridge that the suggestions rely on is to be kept" with scenarios {
+  with_tool(() => {
+    result = run_command("--max-group 1", input: "a -> b, c\nb -> a, c\nc -> a\na ~> c\n")
+    expect result.exit_code == 0 and result.stdout == """
+      Wave 1
+        Group 1: a, b, c
+          cycle: a -> b -> a
+          too large: 3 services
+      Bridges
+        a ~> c: keep it if group 1 is split
+      Suggested bridges
+        a ~> b # group 1
+      Complete: 3 services in 1 group and 1 wave.
+
+      """
+  })
+}
+
+test "only a bridge with both ends in a group that's too large is to be kept" with scenarios {
+  with_tool(() => {
+    input = "a -> b, c, d\nb -> c\nc -> a\nx -> y, z\ny -> x\nz -> y\na ~> c, d\nx ~> z\n"
+    result = run_command("--max-group 2", input: input)
+    expect result.exit_code == 0 and result.stdout == """
+      Wave 1
+        Group 1: a, b, c
+          cycle: a -> b -> c -> a
+          too large: 3 services
+        Group 2: d
+        Group 3: x, y
+          cycle: x -> y -> x
+      Wave 2
+        Group 4: z
+      Bridges
+        a ~> c: keep it if group 1 is split
+        a ~> d: needed in wave 1
+        x ~> z: needed from wave 1 to wave 2
+      Suggested bridges
+        c ~> a # group 1
+      Complete: 7 services in 4 groups and 2 waves.
+
+      """
+  })
+}
+
 test "a load counts only the unbridged calls from other members" with scenarios {
   with_tool(() => {
     input = """
