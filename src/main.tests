@@ -609,6 +609,55 @@ test "only a bridge with both ends in a group that's too large is to be kept" wi
   })
 }
 
+// The members of each group that a printed plan doesn't call incomplete.
+fn finished_groups(printed: Str) -> List<List<Text>> {
+  printed.split_text("  Group ")
+    .list()[1..]
+    .filter(group => not group.contains("members: incomplete"))
+    .map(group => group.lines()[0].words().list()[1..].map(word => "{word.trim_suffix(",")}"))
+}
+
+// The ~> lines of a printed plan, apart from the bridges that it calls not needed.
+fn advised_bridges(printed: Str) -> Text {
+  printed.lines()
+    .filter(line => line.contains("~>") and not line.ends_with(": not needed"))
+    .map(line => line.cut(':').0)
+    .join("\n")
+}
+
+test "with just the bridges that a plan advises, its finished groups are small enough" (
+  calls: [Call; 14],
+  bridged: [Call; 5],
+  quiet: Small?,
+  booking: Booking?,
+  max_others: Few,
+) with scenarios {
+  extra = bridged.map(call => (Size(call.from), Size(call.to)))
+  unbridged = Bank {
+    names: awkward_names,
+    calls: calls.map(call => (Size(call.from), Size(call.to))) + extra,
+  }
+
+  first = Bank {
+    ..unbridged,
+    bridges: extra.filter(((from, to)) => from != to),
+    silent: [quiet].filter_map(service => service.map(number => Size(number))),
+    max_group: max_others + 1,
+    booked: Map.of([booking].filter_map(slot => slot), late => (Size(late.service), late.wave + 6)),
+  }
+
+  with_tool(() => {
+    advice = run_command(first.options().join(" "), input: first.text())
+    followed = run_command("", input: "{unbridged.text()}\n{advised_bridges(advice.stdout)}")
+    expect advice.exit_code is 0 | 1 and followed.exit_code == 0
+
+    finished = Set.of(finished_groups(advice.stdout).flat_map(members => members))
+    for members in finished_groups(followed.stdout) {
+      if members.any(member => finished.has(member)) { expect members.size <= max_others + 1 }
+    }
+  })
+}
+
 test "a load counts only the unbridged calls from other members" with scenarios {
   with_tool(() => {
     input = """
