@@ -14,10 +14,10 @@
 8. An agent that dies after it has reported its wave, and passed on all that the others need from it, changes nothing in the plan.
 9. Given enough patience, every group that has no wave names an unanswered agent that it's waiting for.
 10. Groups, waves, sample cycles and "waiting for" are just as if the bridged calls didn't exist.
-11. Pasting in all of a group's suggestions breaks it into groups of `--max-group` at most, and leaving out any one of them doesn't. They're worked out from the agents' reports alone.
+11. Pasting in all of a group's suggestions breaks it into groups of `--max-group` at most, and leaving out any one of them doesn't. Dropping every bridge that's `not needed` as well leaves none of its members in a larger group. They're worked out from the agents' reports alone.
 12. `--max-group` never changes the groups, the waves, the last line or the exit code.
 13. A plan never lists a booked service in any wave but its booked one. A booking that can't be kept along with rules 1 and 2 is refused as bad input.
-14. With no bookings, every plan is as it was before `--book` existed.
+14. With no bookings, every group has the earliest wave that its calls allow, and no plan has a `booked` line.
 
 ## Other rules
 - Estates of up to 10,000 services are in scope, and the time and memory that README.md gives are good enough. A larger one isn't refused.
@@ -26,7 +26,7 @@
 - Case matters in a name. Its letters and digits are Unicode's categories L and Nd, so `²` is refused. Its accents are Mn and Mc, and have to follow a letter, a digit or another accent. An invisible character is refused whatever its category.
 - A refusal gives the first bad line's number and one character at fault, with its code. An invisible one is given by its code alone, and a missing name or callee has none.
 - A line with both arrows is refused like any other that doesn't read well, but an arrow in a comment doesn't count. Only once every line reads well is a `~>` line refused for naming no callee, a call to itself or a call that no `->` line gives. That refusal names the line's first such call, in place of a character. A diagram with only `~>` lines is refused for the first of them, and not for having no services.
-- Every bridge in the diagram is listed, in order of caller and then callee, even if neither agent answered. It's `not needed` if both are listed in one group, even an unfinished one.
+- Every bridge in the diagram is listed, in order of caller and then callee, even if neither agent answered. If both are listed in one group, even an unfinished one, it's `keep it if group N is split` when that group is marked `too large`, and otherwise `not needed`.
 - Suggestions are in order of group number, caller and callee. The count in `too large` has commas, as the last line's do.
 - A `--max-group` too large for a signed 64-bit integer is refused as out of range.
 - A booking moves the service's whole group, and the groups that call it come later still. Nothing else is delayed, and nothing is delayed through a bridge.

@@ -50,7 +50,7 @@ A bridge is a temporary link that lets a moved service call one that hasn't move
     Bridges
       payments ~> fraud: needed from wave 3 to wave 5
 
-It's `needed in wave 3` if both ends have that wave, in different groups. It's `not needed` if they're in one group, or the callee's wave is earlier. Between groups, it's `incomplete` if either end is unanswered or has no wave.
+It's `needed in wave 3` if both ends have that wave, in different groups. It's `not needed` if they're in one group that isn't too large, or the callee's wave is earlier. Between groups, it's `incomplete` if either end is unanswered or has no wave.
 
 `--max-group N` gives the most services that can move together, and changes no group or wave. A larger group is marked `too large`, and if it's finished, it gets suggestions that can be pasted into the diagram:
 
@@ -63,6 +63,8 @@ It's `needed in wave 3` if both ends have that wave, in different groups. It's `
     Suggested bridges
       payments ~> fraud # group 6
     Complete: 12 services in 9 groups and 4 waves.
+
+The suggestions rely on any bridges that are already inside the group. So a bridge with both ends in a group that's `too large`, finished or not, is listed as `keep it if group 6 is split` in place of `not needed`. Paste in a finished group's suggestions and drop every bridge that's `not needed`, and its members are in groups of N at most.
 
 **These needn't be the fewest bridges.** None of them can be left out, but another choice may need fewer. A member's load is how many unbridged calls come to it from other members. Those calls are sorted by the caller's load minus the callee's, lowest first, and then by name. Each is kept unless that would make a group of more than N, and the rest are suggested.
 
@@ -133,8 +135,8 @@ The proofs don't say that a run ends, that it never panics, or that it finds any
 - Given enough patience, the agents do finish, and faults don't change the sample cycles or the order within a wave.
 - Given enough patience, only silent or dead agents are called unanswered, and not one that had reported its wave and passed on all that the others need. They hold up only what depends on them, and every group with no wave names one. With too little patience, live agents are called unanswered too.
 - "Waiting for" also names the nearest unanswered agents that a group reaches through other services, and those that might be members of it.
-- Which bridges are "incomplete", and that one inside a group is "not needed".
-- The suggestions follow the order of loads, and an unfinished group gets none. `--max-group` only adds lines to the plan.
+- Which bridges are "incomplete", and whether one inside a group is "not needed" or to be kept.
+- The suggestions follow the order of loads, and an unfinished group gets none. Apart from the bridges to keep, `--max-group` only adds lines to the plan.
 - Which bookings are refused when their service has no wave. Not every impossible one is, so a `booked` line under "no wave yet" doesn't mean that the date can be kept.
 - The simulation does lose, delay and repeat messages, and crash and stop agents, as the options ask.
 

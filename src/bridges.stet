@@ -1,10 +1,15 @@
 // Says when each bridge is needed: from when its caller moves until its callee has.
 import ./diagram { Diagram, Service }
-import ./plan { Plan }
+import ./plan { GroupLimit, Plan }
 import ./truth { is_wave }
 
 pub data Bridge { caller: Service, callee: Service, need: Need }
-pub type Need = not_needed | incomplete | needed(from: Int, to: Int)
+
+pub type Need =
+  | not_needed
+  | incomplete
+  | needed(from: Int, to: Int)
+  | kept_if_split(group_at: Size)  // Both ends are in this group of the plan, which is too large.
 
 // The waves are the diagram's own, so they don't depend on how a run went.
 pub spec fn Bridge.has_true_waves(self, truth: Diagram) -> Bool {
@@ -33,7 +38,7 @@ pub proof fn faults_never_change_a_need(truth: Diagram, bridge: Bridge, other: B
 }
 
 // `calls` are the bridged calls, which the plan was made without.
-pub fn assess(found: Plan, calls: [(Service, Service)]) -> List<Bridge> {
+pub fn assess(found: Plan, calls: [(Service, Service)], max_group: GroupLimit?) -> List<Bridge> {
   claim result.size == calls.size
     and every at, bridge in result { (bridge.caller, bridge.callee) == calls[at] }
   claim every truth: Diagram {
@@ -52,14 +57,18 @@ pub fn assess(found: Plan, calls: [(Service, Service)]) -> List<Bridge> {
 
   places = found.group_positions()
   calls.map(((caller, callee)) => {
-    Bridge { caller, callee, need: need(found, places.get(caller), places.get(callee)) }
+    Bridge { caller, callee, need: need(found, places.get(caller), places.get(callee), max_group) }
   })
 }
 
-fn need(found: Plan, caller_place: Size?, callee_place: Size?) -> Need {
+fn need(found: Plan, caller_place: Size?, callee_place: Size?, max_group: GroupLimit?) -> Need {
   caller_at = caller_place else return :incomplete
   callee_at = callee_place else return :incomplete
-  if caller_at == callee_at { return :not_needed }
+  if caller_at == callee_at {
+    // A group's suggestions suppose that the bridges inside it stay.
+    is_too_large = max_group is some(limit) and found.groups[caller_at].is_too_large(limit)
+    return if is_too_large { :kept_if_split(caller_at) } else { :not_needed }
+  }
 
   from = found.groups[caller_at].wave else return :incomplete
   to = found.groups[callee_at].wave else return :incomplete

@@ -4,7 +4,7 @@ fn listed(take members: List<Service>, wave: Int?) -> Group {
   Group { members, is_finished: wave is not none, wave, cycle: none, waiting_for: [] }
 }
 
-fn need_of(caller: Service, callee: Service) -> Need {
+fn need_of(caller: Service, callee: Service, max_group: GroupLimit? = none) -> Need {
   found = Plan {
     groups: [
       listed([0, 1], 1),
@@ -16,13 +16,18 @@ fn need_of(caller: Service, callee: Service) -> Need {
     unanswered: [7, 8],
   }
 
-  assess(found, [(caller, callee)])[0].need
+  assess(found, [(caller, callee)], max_group)[0].need
 }
 
 expect need_of(0, 1) == :not_needed
 expect need_of(4, 5) == :not_needed
 expect need_of(3, 0) == :not_needed
 expect need_of(0, 3) == :needed(1, 2)
+
+expect need_of(0, 1, max_group: 1) == :kept_if_split(0)
+expect need_of(4, 5, max_group: 1) == :kept_if_split(3)
+expect need_of(0, 1, max_group: 2) == :not_needed
+expect need_of(3, 0, max_group: 1) == :not_needed
 
 // Groups in one wave may move in any order, whichever is listed first.
 expect need_of(0, 2) == :needed(1, 1)

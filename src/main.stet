@@ -101,7 +101,7 @@ fn run(options: Options) -> u8 {
     fail Failure.bad_input(printout.clash_text(clash, truth.names, truth.bookings))
   }
 
-  bridged = bridges.assess(outcome.plan, truth.bridges)
+  bridged = bridges.assess(outcome.plan, truth.bridges, options.max_group)
   text = printout.plan_text(outcome.plan, truth.names, truth.bookings, bridged, options.max_group)
   io.with_stdout(printer => printer(text)) catch e {
     fail Failure.write_failed("the output was cut short: {e.text()}")

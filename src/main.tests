@@ -679,7 +679,7 @@ test "a load counts only the unbridged calls from other members" with scenarios 
       Wave 2
         Group 2: x
       Bridges
-        hub ~> c: not needed
+        hub ~> c: keep it if group 1 is split
       Suggested bridges
         hub ~> web # group 1
       Complete: 6 services in 2 groups and 2 waves.
@@ -720,7 +720,7 @@ test "a finished group gets suggestions even with no wave, and no other does" wi
           waiting for: old
           too large: 2 services
       Bridges
-        a ~> c: not needed
+        a ~> c: keep it if group 2 is split
       Suggested bridges
         z ~> y # group 1
         c ~> a # group 2
@@ -731,7 +731,7 @@ test "a finished group gets suggestions even with no wave, and no other does" wi
   })
 }
 
-test "--max-group only adds lines, even to a plan that's cut short" (
+test "with no bridges, --max-group only adds lines, even to a plan that's cut short" (
   calls: List<Call>,
   max_others: Few,
   patience: ShortWait,

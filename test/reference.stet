@@ -170,14 +170,21 @@ fn Bank.bridge_lines(self, groups: [Group]) -> List<Text> {
   var lines = List<Text>()
   for (from, to) in @calls_by_name(Set.of(@bridges).keys()) {
     if lines.is_empty() { lines.push("Bridges") }
-    lines.push("  {@names[from]} ~> {@names[to]}: {bridge_words(groups, from, to)}")
+    lines.push("  {@names[from]} ~> {@names[to]}: {@bridge_words(groups, from, to)}")
   }
 
   lines
 }
 
-fn bridge_words(groups: [Group], from: Size, to: Size) -> Text {
-  if groups.any(group => group.members.has(from) and group.members.has(to)) { return "not needed" }
+fn Bank.bridge_words(self, groups: [Group], from: Size, to: Size) -> Text {
+  if groups.find_where(group => group.members.has(from) and group.members.has(to)) is some(at) {
+    if @max_group is some(most) and groups[at].members.size > most {
+      return "keep it if group {at + 1} is split"
+    }
+
+    return "not needed"
+  }
+
   match (wave_of(groups, from), wave_of(groups, to)) {
     (some(first), some(last)) if last < first => "not needed"
     (some(first), some(last)) if last == first => "needed in wave {first}"
