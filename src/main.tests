@@ -863,6 +863,63 @@ test "a booking gives no wave to what's unanswered, or waits for an answer" with
   })
 }
 
+test "bookings that no answer could keep aren't shown as confirmed" with scenarios {
+  with_tool(() => {
+    options = "--silent x --book a 3 --book b 3 --book x 1"
+    result = run_command(options, input: "a -> b\nb -> x\nx -> a\n")
+    expect result.exit_code == 1 and result.stdout == """
+      Incomplete: no wave yet
+        Group 1: a
+          booked: a for wave 3 (not confirmed)
+          members: incomplete, there may be more
+          waiting for: x
+        Group 2: b
+          booked: b for wave 3 (not confirmed)
+          members: incomplete, there may be more
+          waiting for: x
+      Unanswered: x
+        booked: x for wave 1 (not confirmed)
+      Incomplete: 0 of 3 services placed in a wave.
+
+      """
+  })
+}
+
+test "a clash that only an unanswered agent's calls show is left unconfirmed" with scenarios {
+  with_tool(() => {
+    booked = "bank --book cards 5 --book payments 3"
+    result = run_command("{booked} --silent fraud")
+    expected = plan_without_fraud
+      .replace(": cards\n", ": cards\n    booked: cards for wave 5 (not confirmed)\n")
+      .replace(": payments\n", ": payments\n    booked: payments for wave 3 (not confirmed)\n")
+    expect result.exit_code == 1 and result.stdout == expected
+    expect run_command(booked).exit_code == 2
+  })
+}
+
+test "the bookings of unanswered services are listed by name" with scenarios {
+  with_tool(() => {
+    silent = "--silent web --silent old --silent archive"
+    booked = "--book web 1 --book login 2 --book statements 5 --book archive 4"
+    result = run_command("{silent} {booked}", input: "web -> old\nlogin\nstatements -> archive\n")
+    expect result.exit_code == 1 and result.stdout == """
+      Wave 2
+        Group 1: login
+          booked: login for wave 2
+      Incomplete: no wave yet
+        Group 2: statements
+          booked: statements for wave 5 (not confirmed)
+          members: finished
+          waiting for: archive
+      Unanswered: archive, old, web
+        booked: archive for wave 4 (not confirmed)
+        booked: web for wave 1 (not confirmed)
+      Incomplete: 1 of 5 services placed in a wave.
+
+      """
+  })
+}
+
 test "a booking needs a known service and just one wave" with scenarios {
   with_tool(() => {
     (options, message) = each(
