@@ -977,3 +977,55 @@ test "a plan or a refusal with bookings matches the reference" (
 
   expect_reference_output(small, seed)
 }
+
+test "whatever the faults, a plan shows each booking once: in its wave, or as not confirmed" (
+  calls: [Call?; 8],
+  first: Booking,
+  others: [Booking?; 2],
+  death: (Small, ShortWait)?,
+  quiet: Small?,
+  patience: ShortWait,
+  seed: u16,
+) with scenarios {
+  bookings = others.filter_map(slot => slot) + [first]
+  small = Bank {
+    names: awkward_names,
+    calls: calls.filter_map(slot => slot.map(call => (Size(call.from), Size(call.to)))),
+    silent: [quiet].filter_map(service => service.map(number => Size(number))),
+    booked: Map.of(bookings, booking => (Size(booking.service), Int(booking.wave))),
+  }
+
+  stop = if death is some((service, at)) { "--stop {awkward_names[service]} {at}" } else { "" }
+  faults = "--seed {seed} --loss 30 --patience {patience} {stop}"
+  with_tool(() => {
+    result = run_command("{faults} {small.options().join(" ")}", input: small.text())
+    if result.exit_code == 2 {
+      expect result.stdout == "" and result.stderr.contains("but can't move before wave")
+      return
+    }
+
+    for service, wave in small.booked {
+      booking = "booked: {awkward_names[service]} for wave "
+      shown = lines_under_headings(result.stdout, booking)
+      expect shown.size == 1
+
+      (heading, line) = shown[0]
+      if heading.starts_with("Wave ") {
+        expect heading == "Wave {wave}" and line == "{booking}{wave}"
+      } else {
+        expect line == "{booking}{wave} (not confirmed)"
+      }
+    }
+  })
+}
+
+// Each indented line that begins with `start`, trimmed, with the heading that it's under.
+fn lines_under_headings(printed: Str, start: Str) -> List<(Text, Text)> {
+  var found = List<(Text, Text)>(), heading = ""
+  for line in printed.lines() {
+    if not line.starts_with(" ") { heading = line }
+    if line.trim().starts_with(start) { found.push((heading, line.trim())) }
+  }
+
+  found
+}
