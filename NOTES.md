@@ -1,7 +1,7 @@
 # Notes
 
 ## Open questions about the spec
-- Should a booking be refused if only an unanswered agent's calls rule it out? Today it isn't, by rule 3. The service gets no wave and the plan is incomplete, and the refusal comes once that agent answers.
+None.
 
 ## Rules that must always hold
 1. Two services share a finished group exactly when each can reach the other through unbridged calls.
@@ -16,7 +16,7 @@
 10. Groups, waves, sample cycles and "waiting for" are just as if the bridged calls didn't exist.
 11. Pasting in all of a group's suggestions breaks it into groups of `--max-group` at most, and leaving out any one of them doesn't. Dropping every bridge that's `not needed` as well leaves none of its members in a larger group. They're worked out from the agents' reports alone.
 12. `--max-group` never changes the groups, the waves, the last line or the exit code.
-13. A plan never lists a booked service in any wave but its booked one. A booking that can't be kept along with rules 1 and 2 is refused as bad input.
+13. Every plan shows each booking exactly once: in its booked wave, or as not confirmed if its service has no wave. A booking that can't be kept along with rules 1 and 2 is refused as bad input, or else is shown as not confirmed.
 14. With no bookings, every group has the earliest wave that its calls allow, and no plan has a `booked` line.
 
 ## Other rules
@@ -33,7 +33,7 @@
 - A booking can't be kept if another member of the group is booked for a later wave, or if the groups that it calls can't all have earlier waves.
 - That's judged from the bookings and the calls that the answering agents reported, even for a group that has no wave. An unanswered service counts as calling nothing. The two ends of a call may share a wave if neither is in a finished group.
 - Of several bookings that can't be kept, the refusal gives the first by name, with its earliest wave and any booking that sets that wave. A refusal is all that's printed, with no count of messages.
-- A group with no wave shows its `booked` lines too. An unanswered service has no such line, since it's in no group. A wave's number has no commas.
+- The `booked` lines of a group, and those of the unanswered services, are in order of name. A wave's number has no commas.
 - An accented letter is the same whether it's written as one character or two. Names are printed and sorted in Unicode's composed form, NFC.
 - Lines end with LF or CR LF. Any other line break inside a line, such as a lone CR, is refused, even in a comment.
 - A service that's only named as a callee has an agent too. A service may have several lines, and a repeated call counts once.

@@ -89,7 +89,14 @@ A booking that can't be used is bad input, and no plan is printed. That's an unk
 
 Bridging a call lets its caller be booked sooner. But breaking up a group can take more waves, so a booking may be refused once suggestions are pasted in.
 
-A booked service that's waiting for an unanswered agent gets no wave. Its booking is refused if the calls that were reported already rule it out. Otherwise it's shown, and may still be refused once that agent answers.
+A plan shows each booking once. If its service has no wave, the line says `(not confirmed)`, under the service's group or, if it's unanswered, like this:
+
+    $ tmp/main examples/bank.txt --silent web --book web 1
+    ...
+    Unanswered: web
+      booked: web for wave 1 (not confirmed)
+
+**A booking that's not confirmed may be impossible,** as that one is. The check only counts waves along the calls that the answering agents say they make. It takes an unanswered service to call nothing, even if its callees know better, and it lets the two ends of a call share a wave if neither is in a finished group. So it can pass a booking that the reports are enough to rule out, which is then refused once every agent answers.
 
 ## How it works
 1. Each agent passes labels forward to its callees and backward to its callers. It tracks which services have been named and which have been heard from, so it knows when there are no more (src/labels.stet).
@@ -137,7 +144,7 @@ The proofs don't say that a run ends, that it never panics, or that it finds any
 - "Waiting for" also names the nearest unanswered agents that a group reaches through other services, and those that might be members of it.
 - Which bridges are "incomplete", and whether one inside a group is "not needed" or to be kept.
 - The suggestions follow the order of loads, and an unfinished group gets none. Apart from the bridges to keep, `--max-group` only adds lines to the plan.
-- Which bookings are refused when their service has no wave. Not every impossible one is, so a `booked` line under "no wave yet" doesn't mean that the date can be kept.
+- Which bookings are refused when their service has no wave, and that a plan shows each booking once, in its wave or as "not confirmed".
 - The simulation does lose, delay and repeat messages, and crash and stop agents, as the options ask.
 
 Plans for generated diagrams of seven services are compared with a plain model (src/model.tests), under storms, deaths and too little patience. All that the command prints is compared with a separate reference (test/reference.stet), for generated diagrams of up to 140 services, and through the built program for eleven large ones of up to 10,000. slow/estate.stet, which is run by hand, times the suggestions for 10,000 services and pastes them in.

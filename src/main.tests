@@ -853,10 +853,11 @@ test "a booking gives no wave to what's unanswered, or waits for an answer" with
     expect result.exit_code == 1 and result.stdout == """
       Incomplete: no wave yet
         Group 1: web
-          booked: web for wave 4
+          booked: web for wave 4 (not confirmed)
           members: finished
           waiting for: login
       Unanswered: login
+        booked: login for wave 2 (not confirmed)
       Incomplete: 0 of 2 services placed in a wave.
 
       """

@@ -35,6 +35,9 @@ pub fn plan_text(
 
   if not found.unanswered.is_empty() {
     text.add("Unanswered: {join(found.unanswered, names, ", ")}\n")
+    for line in booked_lines(found.unanswered, names, booked, has_wave: false) {
+      text.add("  {line}\n")
+    }
   }
 
   text.add("{verdict(found, names.size)}\n")
@@ -59,11 +62,7 @@ pub fn traffic_line(outcome: Outcome) -> Text {
 }
 
 fn details(group: Group, names: [Text], booked: Bookings) -> List<Text> {
-  var lines = List<Text>()
-  for member in group.members {
-    if booked.get(member) is some(wave) { lines.push("booked: {names[member]} for wave {wave}") }
-  }
-
+  var lines = booked_lines(group.members, names, booked, has_wave: group.wave is not none)
   if group.cycle is some(cycle) {
     lines.push("cycle: {join(cycle + [cycle[0]], names, " -> ")}")
   }
@@ -82,6 +81,19 @@ fn details(group: Group, names: [Text], booked: Bookings) -> List<Text> {
   )
 
   lines
+}
+
+// Until a service has a wave, its booking may turn out to be one that can't be kept.
+fn booked_lines(
+  services: [Service],
+  names: [Text],
+  booked: Bookings,
+  has_wave: Bool,
+) -> List<Text> {
+  doubt = if has_wave { "" } else { " (not confirmed)" }
+  services.filter_map(service => {
+    booked.get(service).map(wave => "booked: {names[service]} for wave {wave}{doubt}")
+  })
 }
 
 fn section(heading: Str, lines: [Text]) -> Text {

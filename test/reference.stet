@@ -62,7 +62,8 @@ pub fn Bank.expected_output(self) -> Text {
 
     lines.push("  Group {index + 1}: {@listed(group.members)}")
     for member in @by_name(group.members.filter(service => @booked.has(service))) {
-      lines.push("    booked: {@names[member]} for wave {@booked[member]}")
+      ending = if group.wave is none { " (not confirmed)" } else { "" }
+      lines.push("    booked: {@names[member]} for wave {@booked[member]}{ending}")
     }
 
     if not group.cycle.is_empty() {
@@ -224,10 +225,11 @@ fn Bank.last_lines(self, groups: [Group]) -> List<Text> {
   }
 
   placed = groups.filter(group => group.wave is not none).flat_map(group => group.members)
-  [
-    "Unanswered: {@listed(@silent)}",
-    "Incomplete: {placed.size.with_commas()} of {services} placed in a wave.",
-  ]
+  unconfirmed = @by_name(@booked.keys().filter(service => @silent.has(service)))
+    .map(service => "  booked: {@names[service]} for wave {@booked[service]} (not confirmed)")
+  ["Unanswered: {@listed(@silent)}"]
+    + unconfirmed
+    + ["Incomplete: {placed.size.with_commas()} of {services} placed in a wave."]
 }
 
 fn Bank.by_name(self, services: [Size]) -> List<Size> {
