@@ -150,6 +150,37 @@ test "an accent names the same service whether it's one character or two" with s
   })
 }
 
+test "names that differ only in case are different services, with a warning" with scenarios {
+  with_tool(() => {
+    input = "crédit -> https://pay/v2\nhttps://pay/v2 -> Crédit, /srv/db\nCRÉDIT\n"
+    result = run_command("", input: input)
+    expect result.exit_code == 0 and result.stdout == """
+      Wave 1
+        Group 1: /srv/db
+        Group 2: CRÉDIT
+        Group 3: Crédit
+      Wave 2
+        Group 4: https://pay/v2
+      Wave 3
+        Group 5: crédit
+      Complete: 5 services in 5 groups and 3 waves.
+
+      """
+    expect result.stderr.starts_with(
+      "These names differ only in case: CRÉDIT, Crédit, crédit\nSimulated "
+    )
+  })
+}
+
+test "the warning about case comes with any plan, but not with a refusal" with scenarios {
+  with_tool(() => {
+    write_file("slip", "a -> b\nb -> A\n")
+    expect run_command("slip {each("", "--silent b")}").stderr
+      .starts_with("These names differ only in case: A, a\nSimulated ")
+    expect run_command("slip --book a 1").stderr.lines().size == 1
+  })
+}
+
 // U+0085 is what a mainframe's line ending becomes in UTF-8.
 test "a comment doesn't swallow the lines of a file that has other line endings" with scenarios {
   with_tool(() => {
