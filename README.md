@@ -28,7 +28,9 @@ A name is made of letters and digits of any script, with their accents, and the 
 
 A service with no calls is written as its name alone. A line with no callee after `->` is refused, and so is a diagram with no services, since either may have been cut short. Other cuts can't be noticed: a diagram that ends after a whole line, or in or just after a name, is planned as it stands.
 
-A misspelled name, or one with a look-alike letter from another script, can't be told from a real service. It's read as written, as a service of its own, and so can hide a cycle.
+Names that differ only in case are different services, so a slip of case can hide a cycle. With any plan, each such set gets a warning on standard error, as in `These names differ only in case: A, a`. That goes by Unicode's simple case folding, so `ß` and `ss` aren't alike.
+
+Any other misspelled name, or one with a look-alike letter from another script, can't be told from a real service. It's read as written, as a service of its own, with no warning.
 
 Some faults are on by default, and `--help` lists the options. A count of messages, losses and crashes goes to standard error.
 
@@ -138,7 +140,7 @@ The compiler also checks, by the limits in package.stet, that only the simulatio
 
 The proofs don't say that a run ends, that it never panics, or that it finds anything: a plan that called every agent unanswered would meet them. These are only tested:
 - Reading the diagram, its bridges and the options. That includes the rules for names, that each `--book` gets to the service that it names, and that two waves for one service are refused.
-- All that's printed, and the exit code. That includes the wording of a refusal, and which bookings it names.
+- All that's printed, and the exit code. That includes the warnings about case, the wording of a refusal, and which bookings it names.
 - Given enough patience, the agents do finish, and faults don't change the sample cycles or the order within a wave.
 - Given enough patience, only silent or dead agents are called unanswered, and not one that had reported its wave and passed on all that the others need. They hold up only what depends on them, and every group with no wave names one. With too little patience, live agents are called unanswered too.
 - "Waiting for" also names the nearest unanswered agents that a group reaches through other services, and those that might be members of it.

@@ -179,6 +179,15 @@ pub fn Diagram.book(edit self, service: Service, wave: BookedWave) {
 
 pub fn Diagram.find(self, name: Str) -> Service? { position(@names, unicode.nfc(name)) }
 
+// Each set of names that differ only in case, in order of its first name.
+pub fn Diagram.case_variants(self) -> List<List<Name>> {
+  // Folding can leave NFC, since some accented letters are one character only in lower case.
+  @names
+    .group_by(name => unicode.nfc(unicode.fold_simple(name)))
+    .values()
+    .filter(alike => alike.size > 1)
+}
+
 fn position(sorted_names: [Name], name: Str) -> Service? {
   at = sorted_names.partition_point(other => other < name)
   if sorted_names.get(at) is some(found) and found == name { at } else { none }

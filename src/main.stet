@@ -107,6 +107,7 @@ fn run(options: Options) -> u8 {
     fail Failure.write_failed("the output was cut short: {e.text()}")
   }
 
+  for names in truth.case_variants() { io.print_error(printout.case_warning(names)) }
   io.print_error(printout.traffic_line(outcome))
   if not outcome.plan.unanswered.is_empty() { io.print_error(printout.patience_hint) }
   if outcome.plan.is_complete() { 0 } else { 1 }

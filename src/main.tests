@@ -395,7 +395,8 @@ test "the hint is on standard error just when the plan has an unanswered agent" 
     result =
       run_command("--seed {seed} --loss 50 --patience {patience} {stop}", input: input.text())
     expected: List<Str> = if result.stdout.contains("Unanswered: ") { [hint] } else { [] }
-    expect result.stderr.lines()[1..] == expected and not result.stdout.contains(hint)
+    expect result.stderr.starts_with("These names differ only in case: S2, s2\nSimulated ")
+    expect result.stderr.lines()[2..] == expected and not result.stdout.contains(hint)
   })
 }
 

@@ -54,6 +54,8 @@ pub fn clash_text(clash: Clash, names: [Text], booked: Bookings) -> Text {
   "{booking}, but can't move before wave {clash.earliest.wave}, since {reason}"
 }
 
+pub fn case_warning(names: [Text]) -> Text { "These names differ only in case: {names.join(", ")}" }
+
 pub fn traffic_line(outcome: Outcome) -> Text {
   ticks = outcome.ticks.with_noun("tick", "ticks")
   messages = outcome.sent.with_noun("message", "messages")
