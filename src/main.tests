@@ -99,6 +99,14 @@ test "a diagram that's pasted from another tool is refused" with scenarios {
   })
 }
 
+test "a line that's commented out with // is refused" with scenarios {
+  with_tool(() => {
+    line = each("//b -> a", "// b -> a", "//", "b -> //a", "b -> c, // a;", "//a ~> b", "//b ->")
+    expect run_command("", input: "a -> b\n{line}\n{each("", "c;\n")}")
+      == refusal("line 2: a name can't begin with //, and a comment begins with #")
+  })
+}
+
 test "a name may have some signs, and a comment may have any" with scenarios {
   with_tool(() => {
     input = """
