@@ -89,6 +89,8 @@ table Piece  | text: Str  | may_begin: Bool | may_end: Bool | is_allowed: Bool {
   hyphen     | "-"        | false           | false         | true
   dot        | "."        | true            | false         | true
   colon      | ":"        | true            | false         | true
+  path       | "/srv/"    | true            | true          | true
+  slashes    | "//"       | false           | true          | true
   sharp      | "c#"       | false           | false         | false
   semicolon  | ";"        | false           | false         | false
   arrow_head | ">"        | false           | false         | false
@@ -121,6 +123,18 @@ test "a line is read as just the calls that it shows, or else is refused" (typed
   } else {
     expect parse(text) fails BadLine { number: 2, .. }
   }
+}
+
+test "what's commented out in a common notation never adds a service or a call" (call: Call) {
+  marker = each("#", "//", "///", "/*", "--", ";", "%%", "'", "!", "<!--")
+  kept = each("", "s{call.from} -> s{call.to}, ")
+  rest = each("", "s{call.to}", "s{call.to} -> s{call.from}")
+  found = parse("web -> db\n{kept}{marker}{each("", " ")}{rest}") catch e {
+    expect e is BadLine(line) and line.number == 2
+    return
+  }
+
+  expect found == parse("web -> db")
 }
 
 // All that Unicode counts as the end of a line.
