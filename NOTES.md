@@ -25,7 +25,7 @@ None.
 - A single service is a group. It has a cycle only if it calls itself.
 - Case matters in a name. Its letters and digits are Unicode's categories L and Nd, so `²` is refused. Its accents are Mn and Mc, and have to follow a letter, a digit or another accent. An invisible character is refused whatever its category.
 - The warnings about case come after the plan and before the count of messages, and don't change the exit code. The names in one are in byte order, and the lines are in order of their first names. Folded names are compared in NFC, so `ǰ` and `J̌` are alike. There's no warning if the plan couldn't be written.
-- A refusal gives the first bad line's number and one character at fault, with its code. An invisible one is given by its code alone, and a missing name or callee has none.
+- A refusal gives the first bad line's number and one character at fault, with its code. An invisible one is given by its code alone, and there's none for a missing name or callee, or a name that begins with `//`. That start is blamed before anything else in the name.
 - A line with both arrows is refused like any other that doesn't read well, but an arrow in a comment doesn't count. Only once every line reads well is a `~>` line refused for naming no callee, a call to itself or a call that no `->` line gives. That refusal names the line's first such call, in place of a character. A diagram with only `~>` lines is refused for the first of them, and not for having no services.
 - Every bridge in the diagram is listed, in order of caller and then callee, even if neither agent answered. If both are listed in one group, even an unfinished one, it's `keep it if group N is split` when that group is marked `too large`, and otherwise `not needed`.
 - Suggestions are in order of group number, caller and callee. The count in `too large` has commas, as the last line's do.

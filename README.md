@@ -24,7 +24,7 @@ Build it with `stet build`, which writes tmp/main. The input is a file, or stand
       Group 9: web
     Complete: 12 services in 9 groups and 4 waves.
 
-A name is made of letters and digits of any script, with their accents, and the signs `_ - . / : @ $ +`. It can't begin with `-`, or end with `-`, `.` or `:`. A `#` begins a comment at the start of a line, or after a space or a tab. Anything else, such as `a-->b`, `b;` or `c#-api`, is refused, with the line's number and the character at fault.
+A name is made of letters and digits of any script, with their accents, and the signs `_ - . / : @ $ +`. It can't begin with `-` or `//`, or end with `-`, `.` or `:`. A `#` begins a comment at the start of a line, or after a space or a tab. Names such as `/srv/db` and `https://pay/v2` are good. Anything else, such as `a-->b`, `b;`, `c#-api` or `//b`, is refused, with the line's number and what's at fault.
 
 A service with no calls is written as its name alone. A line with no callee after `->` is refused, and so is a diagram with no services, since either may have been cut short. Other cuts can't be noticed: a diagram that ends after a whole line, or in or just after a name, is planned as it stands.
 

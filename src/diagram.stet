@@ -46,6 +46,7 @@ pub table Problem | message: Str {
   bad_character   | "a name can't have"
   bare_accent     | "a letter or a digit has to come before the accent"
   bad_start       | "a name can't begin with"
+  slash_comment   | "a name can't begin with //, and a comment begins with #"
   bad_end         | "a name can't end with"
   stray_hash      | "only a comment, after a space or a tab, can have"
   line_ending     | "lines have to end with LF or CR LF, not"
@@ -234,6 +235,7 @@ fn parse_name(part: Str) -> Name {
 fn fault_in_name(name: Str) -> Fault? {
   chars = name.char_list()
   last = chars.last() else return Fault { problem: :missing_name, char: none }
+  if name.starts_with("//") { return Fault { problem: :slash_comment, char: none } }
   if name.has(',') { return Fault { problem: :several_names, char: ',' } }
   if name.contains("->") { return Fault { problem: :several_names, char: '>' } }
 
