@@ -126,6 +126,7 @@ Proved of bridges and suggestions (src/bridges.stet, src/suggestions.stet):
 - If a bridge is "not needed" and its caller has a wave, the callee is in the same group or an earlier wave.
 - A needed bridge runs from its caller's wave to its callee's, whatever the faults.
 - Bridging all of a finished group's suggestions leaves its members in groups of N at most, and leaving out any one of them doesn't.
+- They're still in groups of N at most if, along with that, any or all of the bridges that are "not needed" are dropped.
 - Faults never change a finished group's suggestions.
 
 Proved of bookings (src/bookings.stet, and `run` in src/main.stet):
@@ -144,7 +145,7 @@ The proofs don't say that a run ends, that it never panics, or that it finds any
 - Given enough patience, the agents do finish, and faults don't change the sample cycles or the order within a wave.
 - Given enough patience, only silent or dead agents are called unanswered, and not one that had reported its wave and passed on all that the others need. They hold up only what depends on them, and every group with no wave names one. With too little patience, live agents are called unanswered too.
 - "Waiting for" also names the nearest unanswered agents that a group reaches through other services, and those that might be members of it.
-- Which bridges are "incomplete", and whether one inside a group is "not needed" or to be kept.
+- Which bridges are "incomplete", and that one inside a group is to be kept if the group is too large, and otherwise "not needed".
 - The suggestions follow the order of loads, and an unfinished group gets none. Apart from the bridges to keep, `--max-group` only adds lines to the plan.
 - Which bookings are refused when their service has no wave, and that a plan shows each booking once, in its wave or as "not confirmed".
 - The simulation does lose, delay and repeat messages, and crash and stop agents, as the options ask.

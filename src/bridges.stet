@@ -1,7 +1,7 @@
 // Says when each bridge is needed: from when its caller moves until its callee has.
 import ./diagram { Diagram, Service }
 import ./plan { GroupLimit, Plan }
-import ./truth { is_wave }
+import ./truth { is_wave, leads_down }
 
 pub data Bridge { caller: Service, callee: Service, need: Need }
 
@@ -29,6 +29,14 @@ pub spec fn Bridge.is_safe_to_skip(self, found: Plan) -> Bool {
   }
 }
 
+// Whether making this an ordinary call again would join no groups, and add no call to one that's
+// too large.
+pub spec fn Bridge.is_safe_to_drop(self, truth: Diagram, found: Plan, limit: GroupLimit) -> Bool {
+  leads_down(truth, @caller, @callee) and every group in found.groups {
+    if group.has(@caller) and group.has(@callee) { group.members.size <= limit }
+  }
+}
+
 pub proof fn faults_never_change_a_need(truth: Diagram, bridge: Bridge, other: Bridge) {
   require bridge.has_true_waves(truth), other.has_true_waves(truth)
   require bridge.caller == other.caller, bridge.callee == other.callee
@@ -51,6 +59,16 @@ pub fn assess(found: Plan, calls: [(Service, Service)], max_group: GroupLimit?) 
     if found.lists_each_once(count) {
       every bridge in result {
         if bridge.need is :not_needed { bridge.is_safe_to_skip(found) }
+      }
+    }
+  }
+
+  claim every truth: Diagram {
+    if found.is_true(truth)
+        and found.lists_each_once(truth.names.size)
+        and max_group is some(limit) {
+      every bridge in result {
+        if bridge.need is :not_needed { bridge.is_safe_to_drop(truth, found, limit) }
       }
     }
   }

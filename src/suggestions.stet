@@ -1,8 +1,12 @@
 // Suggests bridges that break up a group that's too large. They needn't be the fewest that would.
+import ./bridges { Bridge, assess }
 import ./diagram { Diagram, Service }
 import ./paths { Paths, call_makes_its_group, covered_group_fits, still_fits }
-import ./plan { Group, GroupLimit, faults_never_change_a_result, is_ascending_below }
-import ./truth { are_in_group, are_together, calls, group_fits, has_no_more_calls, no_new_paths }
+import ./plan { Group, GroupLimit, Plan, faults_never_change_a_result, is_ascending_below }
+import ./truth {
+  are_in_group, are_together, calls, downward_calls_join_no_groups, group_fits,
+  has_only_downward_calls, joins_no_groups,
+}
 
 part proofs/suggestions
 
@@ -13,7 +17,7 @@ pub fn for_group(group: Group, limit: GroupLimit) -> List<(Service, Service)> {
 
   // Bridging them all breaks the group up, and leaving out any one doesn't.
   claim every truth: Diagram, after: Diagram {
-    if is_finished_in(truth, group) and bridges_all(truth, after, result) {
+    if is_finished_in(truth, group) and bridges_all(truth, after, group, result) {
       every member in group.members { group_fits(after, member, limit) }
     }
   } by {
@@ -46,7 +50,7 @@ pub fn for_group(group: Group, limit: GroupLimit) -> List<(Service, Service)> {
 
   prove every truth: Diagram, after: Diagram, member: Service {
     if is_finished_in(truth, group)
-        and bridges_all(truth, after, suggested)
+        and bridges_all(truth, after, group, suggested)
         and group.members.has(member) {
       group_fits(after, member, limit)
     }
@@ -137,6 +141,34 @@ fn not_kept(
   others
 }
 
+// Someone who does all that a plan says of its bridges is left with no part of a finished group
+// that's too large.
+pub proof fn following_the_advice_is_enough(
+  truth: Diagram,
+  found: Plan,
+  group: Group,
+  limit: GroupLimit,
+  after: Diagram,
+) {
+  require found.is_true(truth), found.lists_each_once(truth.names.size)
+  require found.groups.has(group), group.is_finished
+  claim if for_group(group, limit) returns suggested {
+    if follows_advice(truth, after, assess(found, truth.bridges, limit), suggested) {
+      every member in group.members { group_fits(after, member, limit) }
+    }
+  }
+
+  if follows_advice(truth, after, assess(found, truth.bridges, limit), for_group(group, limit)) {
+    prove has_only_downward_calls(truth, after)
+    downward_calls_join_no_groups(truth, after)
+    if group.members.size <= limit {
+      small_group_fits(group, truth, after, limit)
+    } else {
+      prove bridges_all(truth, after, group, for_group(group, limit))
+    }
+  }
+}
+
 pub proof fn faults_never_change_suggestions(
   truth: Diagram,
   group: Group,
@@ -156,9 +188,38 @@ pub spec fn is_finished_in(truth: Diagram, group: Group) -> Bool {
   group.is_finished and group.is_true(truth) and is_ascending_below(group.members, truth.names.size)
 }
 
-// Whether `after` has no call but the diagram's, and none of those listed.
-pub spec fn bridges_all(truth: Diagram, after: Diagram, listed: [(Service, Service)]) -> Bool {
-  has_no_more_calls(truth, after) and every call in listed { not calls(after, call.0, call.1) }
+// Whether `after` has none of the listed calls, and no new one that's inside this group or joins
+// any.
+pub spec fn bridges_all(
+  truth: Diagram,
+  after: Diagram,
+  group: Group,
+  listed: [(Service, Service)],
+) -> Bool {
+  joins_no_groups(truth, after)
+    and (every call in listed { not calls(after, call.0, call.1) })
+    and every caller in group.members {
+      every callee in group.members {
+        if calls(after, caller, callee) { calls(truth, caller, callee) }
+      }
+    }
+}
+
+// Whether `after` has none of the suggested calls, and no new ones but bridges that aren't needed.
+pub spec fn follows_advice(
+  truth: Diagram,
+  after: Diagram,
+  bridged: [Bridge],
+  suggested: [(Service, Service)],
+) -> Bool {
+  (every call in suggested { not calls(after, call.0, call.1) })
+    and every caller: Int, callee: Int {
+      if calls(after, caller, callee) and not calls(truth, caller, callee) {
+        any bridge in bridged {
+          bridge.caller == caller and bridge.callee == callee and bridge.need is :not_needed
+        }
+      }
+    }
 }
 
 // Whether `after` has all these calls, apart from some of those listed.

@@ -9,12 +9,6 @@ pub spec fn calls(truth: Diagram, caller: Int, callee: Int) -> Bool {
   0 <= caller < truth.callees.size and any listed in truth.callees[caller] { listed == callee }
 }
 
-pub spec fn has_no_more_calls(truth: Diagram, after: Diagram) -> Bool {
-  every caller: Int, callee: Int {
-    if calls(after, caller, callee) { calls(truth, caller, callee) }
-  }
-}
-
 // Whether one of two different services calls the other.
 pub spec fn are_linked(truth: Diagram, a: Int, b: Int) -> Bool {
   a != b and (calls(truth, a, b) or calls(truth, b, a))
@@ -39,6 +33,12 @@ pub spec fn reaches(truth: Diagram, from: Int, to: Int) -> Bool {
 
 pub spec fn are_together(truth: Diagram, a: Int, b: Int) -> Bool {
   reaches(truth, a, b) and reaches(truth, b, a)
+}
+
+pub spec fn joins_no_groups(truth: Diagram, after: Diagram) -> Bool {
+  every a: Int, b: Int {
+    if are_together(after, a, b) { are_together(truth, a, b) }
+  }
 }
 
 // Whether the service's group has another service in it.
@@ -82,6 +82,21 @@ pub spec fn can_move_by(truth: Diagram, service: Int, wave: Int) -> Bool {
 // Whether this is the first wave in which the service can move.
 pub spec fn is_wave(truth: Diagram, service: Int, wave: Int) -> Bool {
   can_move_by(truth, service, wave) and not can_move_by(truth, service, wave - 1)
+}
+
+// Whether `from` already reaches `to`, or has a later wave. A new call between them joins no
+// groups.
+pub spec fn leads_down(truth: Diagram, from: Int, to: Int) -> Bool {
+  opaque
+  reaches(truth, from, to) or any wave: Int {
+    can_move_by(truth, to, wave) and not can_move_by(truth, from, wave)
+  }
+}
+
+pub spec fn has_only_downward_calls(truth: Diagram, after: Diagram) -> Bool {
+  every caller: Int, callee: Int {
+    if calls(after, caller, callee) { leads_down(truth, caller, callee) }
+  }
 }
 
 // Whether the services that have a wave could move in it, however those waves were chosen. None is

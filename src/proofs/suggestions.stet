@@ -5,18 +5,16 @@ proof fn stays_inside(group: Group, truth: Diagram, after: Diagram, member: Serv
   require group.is_finished,
     group.is_true(truth),
     group.members.has(member),
-    has_no_more_calls(truth, after)
+    joins_no_groups(truth, after)
   claim every other: Service {
     if are_together(after, member, other) { group.members.has(other) }
   }
-
-  no_new_paths(truth, after)
 }
 
 proof fn small_group_fits(group: Group, truth: Diagram, after: Diagram, limit: Int) {
   require group.is_finished,
     group.is_true(truth),
-    has_no_more_calls(truth, after),
+    joins_no_groups(truth, after),
     group.members.size <= limit
   claim every member in group.members { group_fits(after, member, limit) }
 
@@ -36,7 +34,9 @@ proof fn only_kept_calls_remain(
   ordered: [(Service, Service)],
   listed: [(Service, Service)],
 ) {
-  require is_finished_in(truth, group), group.members.has(member), bridges_all(truth, after, listed)
+  require is_finished_in(truth, group),
+    group.members.has(member),
+    bridges_all(truth, after, group, listed)
   require is_permutation(ordered, group.inner_calls)
   claim relies_on_kept(after, member, ordered, listed)
 

@@ -228,32 +228,43 @@ pub proof fn calls_another_member(truth: Diagram, service: Int) {
   }
 }
 
-proof fn no_new_paths_within(truth: Diagram, after: Diagram, from: Int, to: Int, steps: Int) {
-  require has_no_more_calls(truth, after), reaches_within(after, from, to, steps)
+proof fn downward_steps_join(truth: Diagram, a: Int, b: Int, c: Int) {
+  require leads_down(truth, a, b), leads_down(truth, b, c)
+  claim leads_down(truth, a, c)
+}
+
+proof fn path_leads_down(truth: Diagram, after: Diagram, from: Int, to: Int, steps: Int) {
+  require has_only_downward_calls(truth, after), reaches_within(after, from, to, steps)
   decreases steps
-  claim reaches(truth, from, to)
+  claim leads_down(truth, from, to)
 
   if from != to {
     prove every next: Int {
       if calls(after, from, next) and reaches_within(after, next, to, steps - 1) {
-        reaches(truth, from, to)
+        leads_down(truth, from, to)
       }
     } by {
-      no_new_paths_within(truth, after, next, to, steps - 1)
+      path_leads_down(truth, after, next, to, steps - 1)
+      downward_steps_join(truth, from, next, to)
     }
   }
 }
 
-// Bridging calls makes no new path.
-pub proof fn no_new_paths(truth: Diagram, after: Diagram) {
-  require has_no_more_calls(truth, after)
-  claim every from: Int, to: Int {
-    if reaches(after, from, to) { reaches(truth, from, to) }
-  }
+pub proof fn downward_calls_join_no_groups(truth: Diagram, after: Diagram) {
+  require has_only_downward_calls(truth, after)
+  claim joins_no_groups(truth, after)
 
   prove every from: Int, to: Int, steps: Steps {
-    if reaches_within(after, from, to, steps.count) { reaches(truth, from, to) }
+    if reaches_within(after, from, to, steps.count) { leads_down(truth, from, to) }
   } by {
-    no_new_paths_within(truth, after, from, to, steps.count)
+    path_leads_down(truth, after, from, to, steps.count)
+  }
+
+  prove every from: Int, to: Int {
+    if reaches(after, from, to) { leads_down(truth, from, to) }
+  }
+
+  prove every a: Int, b: Int {
+    if leads_down(truth, a, b) and leads_down(truth, b, a) { reaches(truth, a, b) }
   }
 }
