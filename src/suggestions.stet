@@ -159,7 +159,6 @@ pub proof fn following_the_advice_is_enough(
   }
 
   if follows_advice(truth, after, assess(found, truth.bridges, limit), for_group(group, limit)) {
-    prove has_only_downward_calls(truth, after)
     downward_calls_join_no_groups(truth, after)
     if group.members.size <= limit {
       small_group_fits(group, truth, after, limit)

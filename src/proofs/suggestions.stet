@@ -21,7 +21,6 @@ proof fn small_group_fits(group: Group, truth: Diagram, after: Diagram, limit: I
   prove every member: Service, part: List<Service> {
     if group.members.has(member) and are_in_group(after, member, part) { part.size <= limit }
   } by {
-    stays_inside(group, truth, after, member)
     pigeonhole(part, other => other, group.members)
   }
 }

@@ -228,11 +228,6 @@ pub proof fn calls_another_member(truth: Diagram, service: Int) {
   }
 }
 
-proof fn downward_steps_join(truth: Diagram, a: Int, b: Int, c: Int) {
-  require leads_down(truth, a, b), leads_down(truth, b, c)
-  claim leads_down(truth, a, c)
-}
-
 proof fn path_leads_down(truth: Diagram, after: Diagram, from: Int, to: Int, steps: Int) {
   require has_only_downward_calls(truth, after), reaches_within(after, from, to, steps)
   decreases steps
@@ -245,7 +240,6 @@ proof fn path_leads_down(truth: Diagram, after: Diagram, from: Int, to: Int, ste
       }
     } by {
       path_leads_down(truth, after, next, to, steps - 1)
-      downward_steps_join(truth, from, next, to)
     }
   }
 }
@@ -260,10 +254,7 @@ pub proof fn downward_calls_join_no_groups(truth: Diagram, after: Diagram) {
     path_leads_down(truth, after, from, to, steps.count)
   }
 
-  prove every from: Int, to: Int {
-    if reaches(after, from, to) { leads_down(truth, from, to) }
-  }
-
+  // Two services can't each have the later wave, so a cycle of such steps was there already.
   prove every a: Int, b: Int {
     if leads_down(truth, a, b) and leads_down(truth, b, a) { reaches(truth, a, b) }
   }
