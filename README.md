@@ -24,13 +24,13 @@ Build it with `stet build`, which writes tmp/main. The input is a file, or stand
       Group 9: web
     Complete: 12 services in 9 groups and 4 waves.
 
-A name is made of letters and digits of any script, with their accents, and the signs `_ - . / : @ $ +`. It can't begin with `-` or `//`, or end with `-`, `.` or `:`. A `#` begins a comment at the start of a line, or after a space or a tab. Names such as `/srv/db` and `https://pay/v2` are good. Anything else, such as `a-->b`, `b;`, `c#-api` or `//b`, is refused, with the line's number and what's at fault.
+A name is made of letters and digits of any script, with their accents, and the signs `_ - . / : @ $ +`, as in `/srv/db` or `https://pay/v2`. It can't begin with `-` or `//`, or end with `-`, `.` or `:`. A `#` begins a comment at the start of a line, or after a space or a tab. Anything else, such as `a-->b`, `b;`, `c#-api` or `//b`, is refused, with the line's number and what's at fault.
 
-A service with no calls is written as its name alone. A line with no callee after `->` is refused, and so is a diagram with no services, since either may have been cut short. Other cuts can't be noticed: a diagram that ends after a whole line, or in or just after a name, is planned as it stands.
+A service with no calls is written as its name alone. A line with no callee after `->` or a comma is refused, and so is a diagram with no services, since either may have been cut short. Other cuts can't be noticed: a diagram that ends after a whole line, or in or just after a name, is planned as it stands.
 
 Names that differ only in case are different services, so a slip of case can hide a cycle. With any plan, each such set gets a warning on standard error, as in `These names differ only in case: A, a`. That goes by Unicode's simple case folding, so `ß` and `ss` aren't alike.
 
-Any other misspelled name, or one with a look-alike letter from another script, can't be told from a real service. It's read as written, as a service of its own, with no warning.
+Any other misspelled name, or one with a look-alike letter from another script, can't be told from a real service. It's read as written, as a service of its own, and so can hide a cycle with no warning.
 
 Some faults are on by default, and `--help` lists the options. A count of messages, losses and crashes goes to standard error.
 
