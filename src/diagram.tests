@@ -285,6 +285,6 @@ test "a bridge takes out just its own call, or else the first bad one is refused
     panic("it wasn't refused")
   }
 
-  pairs = Set.of(bridges.map(call => (Service(call.from), Service(call.to))))
+  pairs = Set.of(bridges.map(call => call.pair()))
   expect parse(text) == Diagram { ..expected, bridges: pairs.keys().sorted() }
 }

@@ -7,13 +7,15 @@ pub const service_count = 7
 pub type Small = Int where 0 <= it < service_count
 pub data Call { from: Small, to: Small }
 
+pub fn Call.pair(self) -> (Size, Size) { (@from, @to) }
+
 // Waves that are near enough to each other that bookings often tie or clash.
 pub type NearWave = Int where 1 <= it <= 9
 pub data Booking { service: Small, wave: NearWave }
 
 pub fn diagram_of(calls: [Call], booked: [Booking?] = []) -> Diagram {
   names: List<Name> = List.filled_by(service_count, service => "s{service}")
-  var truth = Diagram.of(names, calls.map(call => (Size(call.from), Size(call.to))))
+  var truth = Diagram.of(names, calls.map(call => call.pair()))
   for slot in booked {
     if slot is some(booking) { truth.book(booking.service, booking.wave) }
   }

@@ -23,19 +23,12 @@ pub const bank_plan = """
 
   """
 
-// The bank's plan, with `ending` in place of all that's after wave 3.
-pub fn bank_plan_ending(ending: Str) -> Text { bank_plan.cut_text("Wave 4").0 + ending }
+// The bank's plan, with `ending` in place of that wave and all that follows it.
+pub fn bank_plan_from(wave: Int, ending: Str) -> Text {
+  bank_plan.cut_text("Wave {wave}\n").0 + ending
+}
 
-pub const plan_without_fraud = """
-  Wave 1
-    Group 1: archive
-      cycle: archive -> archive
-    Group 2: audit
-    Group 3: customers
-  Wave 2
-    Group 4: accounts, ledger
-      cycle: accounts -> ledger -> accounts
-    Group 5: login
+pub const plan_without_fraud = bank_plan_from(wave: 3, """
   Wave 3
     Group 6: statements
   Incomplete: no wave yet
@@ -54,4 +47,4 @@ pub const plan_without_fraud = """
   Unanswered: fraud
   Incomplete: 7 of 12 services placed in a wave.
 
-  """
+  """)

@@ -3,8 +3,8 @@ import server/scenarios { run_command }
 import /test/reference { Bank }
 import ../main { refusal, with_tool }
 import ../model { Booking, Call, Small }
-import ./bank { bank_plan_ending, plan_without_fraud }
-import ./generated { ShortWait, awkward_names }
+import ./bank { bank_plan_from, plan_without_fraud }
+import ./generated { ShortWait, filled, small_bank, stop_option }
 
 // Each indented line that begins with `start`, trimmed, with the heading that it's under.
 fn lines_under_headings(printed: Str, start: Str) -> List<(Text, Text)> {
@@ -21,7 +21,7 @@ test "a booked service moves in its wave, and an empty wave has no heading" with
   with_tool(() => {
     result = run_command("bank --book web 6")
     expect result.exit_code == 0
-      and result.stdout == bank_plan_ending("""
+      and result.stdout == bank_plan_from(wave: 4, """
         Wave 4
           Group 8: mobile
         Wave 6
@@ -37,7 +37,7 @@ test "a booking is shown once, even if it's repeated or changes nothing" with sc
   with_tool(() => {
     result = run_command("bank --book mobile 5 --book web 4 --book mobile 5")
     expect result.exit_code == 0
-      and result.stdout == bank_plan_ending("""
+      and result.stdout == bank_plan_from(wave: 4, """
         Wave 4
           Group 8: web
             booked: web for wave 4
@@ -232,16 +232,8 @@ test "whatever the faults, a plan shows each booking once: in its wave, or as no
   patience: ShortWait,
   seed: u16,
 ) with scenarios {
-  bookings = others.filter_map(slot => slot) + [first]
-  small = Bank {
-    names: awkward_names,
-    calls: calls.filter_map(slot => slot.map(call => (Size(call.from), Size(call.to)))),
-    silent: [quiet].filter_map(service => service.map(number => Size(number))),
-    booked: Map.of(bookings, booking => (Size(booking.service), Int(booking.wave))),
-  }
-
-  stop = if death is some((service, at)) { "--stop {awkward_names[service]} {at}" } else { "" }
-  faults = "--seed {seed} --loss 30 --patience {patience} {stop}"
+  small = small_bank(filled(calls), silent: filled([quiet]), bookings: filled(others) + [first])
+  faults = "--seed {seed} --loss 30 --patience {patience} {stop_option(death)}"
   with_tool(() => {
     result = run_command("{faults} {small.options().join(" ")}", input: small.text())
     if result.exit_code == 2 {
@@ -250,7 +242,7 @@ test "whatever the faults, a plan shows each booking once: in its wave, or as no
     }
 
     for service, wave in small.booked {
-      booking = "booked: {awkward_names[service]} for wave "
+      booking = "booked: {small.names[service]} for wave "
       shown = lines_under_headings(result.stdout, booking)
       expect shown.size == 1
 

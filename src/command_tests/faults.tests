@@ -7,31 +7,18 @@ import ../model { Call, Small }
 import ../network { Faults }
 import ../printout
 import ../simulation { Scenario }
-import ./bank { bank_file, bank_plan, plan_without_fraud }
-import ./generated { ShortWait, awkward_names }
+import ./bank { bank_file, bank_plan, bank_plan_from, plan_without_fraud }
+import ./generated { ShortWait, small_bank, stop_option }
 
 const hint = "An unanswered agent may only be slow. If it's running, try a greater --patience."
 
-const plan_without_web = """
-  Wave 1
-    Group 1: archive
-      cycle: archive -> archive
-    Group 2: audit
-    Group 3: customers
-  Wave 2
-    Group 4: accounts, ledger
-      cycle: accounts -> ledger -> accounts
-    Group 5: login
-  Wave 3
-    Group 6: cards, fraud, payments
-      cycle: cards -> payments -> fraud -> cards
-    Group 7: statements
+const plan_without_web = bank_plan_from(wave: 4, """
   Wave 4
     Group 8: mobile
   Unanswered: web
   Incomplete: 11 of 12 services placed in a wave.
 
-  """
+  """)
 
 test "faults don't change what's printed" (seed: u16) with scenarios {
   with_tool(() => {
@@ -126,11 +113,10 @@ test "the hint is on standard error just when the plan has an unanswered agent" 
   patience: ShortWait,
   seed: u16,
 ) with scenarios {
-  input = Bank { names: awkward_names, calls: calls.map(call => (Size(call.from), Size(call.to))) }
-  stop = if death is some((service, at)) { "--stop {awkward_names[service]} {at}" } else { "" }
+  input = small_bank(calls)
+  faults = "--seed {seed} --loss 50 --patience {patience} {stop_option(death)}"
   with_tool(() => {
-    result =
-      run_command("--seed {seed} --loss 50 --patience {patience} {stop}", input: input.text())
+    result = run_command(faults, input: input.text())
     expected: List<Str> = if result.stdout.contains("Unanswered: ") { [hint] } else { [] }
     expect result.stderr.starts_with("These names differ only in case: S2, s2\nSimulated ")
     expect result.stderr.lines()[2..] == expected and not result.stdout.contains(hint)

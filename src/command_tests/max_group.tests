@@ -3,8 +3,8 @@ import server/scenarios { CommandResult, run_command }
 import /test/reference { Bank }
 import ../main { with_tool }
 import ../model { Booking, Call, Small }
-import ./bank { bank_file, bank_plan }
-import ./generated { Few, ShortWait, awkward_names }
+import ./bank { bank_file, bank_plan, bank_plan_from }
+import ./generated { Few, ShortWait, filled, small_bank }
 
 // The members of each group that a printed plan doesn't call incomplete.
 fn finished_groups(printed: Str) -> List<List<Text>> {
@@ -43,29 +43,21 @@ test "just the groups with more members than --max-group are too large" with sce
 test "a group that's too large gets suggestions" with scenarios {
   with_tool(() => {
     result = run_command("bank --max-group 2")
-    expect result.exit_code == 0 and result.stdout == """
-      Wave 1
-        Group 1: archive
-          cycle: archive -> archive
-        Group 2: audit
-        Group 3: customers
-      Wave 2
-        Group 4: accounts, ledger
-          cycle: accounts -> ledger -> accounts
-        Group 5: login
-      Wave 3
-        Group 6: cards, fraud, payments
-          cycle: cards -> payments -> fraud -> cards
-          too large: 3 services
-        Group 7: statements
-      Wave 4
-        Group 8: mobile
-        Group 9: web
-      Suggested bridges
-        payments ~> fraud # group 6
-      Complete: 12 services in 9 groups and 4 waves.
+    expect result.exit_code == 0
+      and result.stdout == bank_plan_from(wave: 3, """
+        Wave 3
+          Group 6: cards, fraud, payments
+            cycle: cards -> payments -> fraud -> cards
+            too large: 3 services
+          Group 7: statements
+        Wave 4
+          Group 8: mobile
+          Group 9: web
+        Suggested bridges
+          payments ~> fraud # group 6
+        Complete: 12 services in 9 groups and 4 waves.
 
-      """
+        """)
   })
 }
 
@@ -73,30 +65,22 @@ test "a suggestion can be pasted into the diagram" with scenarios {
   with_tool(() => {
     input = "{bank_file.utf8_lossy()}  payments ~> fraud # group 6\n"
     result = run_command("--max-group 2", input: input)
-    expect result.exit_code == 0 and result.stdout == """
-      Wave 1
-        Group 1: archive
-          cycle: archive -> archive
-        Group 2: audit
-        Group 3: customers
-      Wave 2
-        Group 4: accounts, ledger
-          cycle: accounts -> ledger -> accounts
-        Group 5: login
-      Wave 3
-        Group 6: payments
-        Group 7: statements
-      Wave 4
-        Group 8: cards
-        Group 9: web
-      Wave 5
-        Group 10: fraud
-        Group 11: mobile
-      Bridges
-        payments ~> fraud: needed from wave 3 to wave 5
-      Complete: 12 services in 11 groups and 5 waves.
+    expect result.exit_code == 0
+      and result.stdout == bank_plan_from(wave: 3, """
+        Wave 3
+          Group 6: payments
+          Group 7: statements
+        Wave 4
+          Group 8: cards
+          Group 9: web
+        Wave 5
+          Group 10: fraud
+          Group 11: mobile
+        Bridges
+          payments ~> fraud: needed from wave 3 to wave 5
+        Complete: 12 services in 11 groups and 5 waves.
 
-      """
+        """)
   })
 }
 
@@ -151,20 +135,13 @@ test "with just the bridges that a plan advises, its finished groups are small e
   booking: Booking?,
   max_others: Few,
 ) with scenarios {
-  extra = bridged.map(call => (Size(call.from), Size(call.to)))
-  unbridged = Bank {
-    names: awkward_names,
-    calls: calls.map(call => (Size(call.from), Size(call.to))) + extra,
-  }
-
+  // The booking is late enough that it can always be kept.
   first = Bank {
-    ..unbridged,
-    bridges: extra.filter(((from, to)) => from != to),
-    silent: [quiet].filter_map(service => service.map(number => Size(number))),
-    max_group: max_others + 1,
-    booked: Map.of([booking].filter_map(slot => slot), late => (Size(late.service), late.wave + 6)),
+    ..small_bank(calls, bridged, filled([quiet]), max_group: max_others + 1),
+    booked: Map.of(filled([booking]), late => (Size(late.service), late.wave + 6)),
   }
 
+  unbridged = Bank { ..first, bridges: [] }
   with_tool(() => {
     advice = run_command(first.options().join(" "), input: first.text())
     followed = run_command("", input: "{unbridged.text()}\n{advised_bridges(advice.stdout)}")
@@ -256,7 +233,7 @@ test "with no bridges, --max-group only adds lines, even to a plan that's cut sh
   patience: ShortWait,
   seed: u16,
 ) with scenarios {
-  input = Bank { names: awkward_names, calls: calls.map(call => (Size(call.from), Size(call.to))) }
+  input = small_bank(calls)
   faults = "--seed {seed} --loss 50 --patience {patience}"
   with_tool(() => {
     plain = run_command(faults, input: input.text())

@@ -4,7 +4,7 @@ import server/scenarios { run_command }
 import /test/reference { Bank }
 import ../main { with_tool }
 import ../model { Booking, Call, Small }
-import ./generated { Few, awkward_names }
+import ./generated { Few, filled, small_bank }
 
 // Past 64 services, a set of labels takes several words.
 type ServiceCount = Int where 8 <= it <= 140
@@ -26,15 +26,8 @@ test "all that's printed for a small diagram matches the reference" (
   max_others: Few?,
   seed: u16,
 ) with scenarios {
-  extra = bridged.filter_map(slot => slot.map(call => (Size(call.from), Size(call.to))))
-  small = Bank {
-    names: awkward_names,
-    calls: calls.map(call => (Size(call.from), Size(call.to))) + extra,
-    bridges: extra.filter(((from, to)) => from != to),
-    silent: quiet.filter_map(service => service.map(number => Size(number))),
-    max_group: max_others.map(count => count + 1),
-  }
-
+  max_group = max_others.map(count => count + 1)
+  small = small_bank(calls, filled(bridged), filled(quiet), max_group: max_group)
   expect_reference_output(small, seed)
 }
 
@@ -67,16 +60,7 @@ test "a plan or a refusal with bookings matches the reference" (
   quiet: [Small?; 2],
   seed: u16,
 ) with scenarios {
-  extra = [bridged].filter_map(slot => slot.map(call => (Size(call.from), Size(call.to))))
-  booked = others.filter_map(slot => slot) + [first]
-  small = Bank {
-    names: awkward_names,
-    calls: calls.map(call => (Size(call.from), Size(call.to))) + extra,
-    bridges: extra.filter(((from, to)) => from != to),
-    silent: quiet.filter_map(service => service.map(number => Size(number))),
-    max_group: 2,
-    booked: Map.of(booked, booking => (Size(booking.service), Int(booking.wave))),
-  }
-
+  bookings = filled(others) + [first]
+  small = small_bank(calls, filled([bridged]), filled(quiet), bookings, max_group: 2)
   expect_reference_output(small, seed)
 }
