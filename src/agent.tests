@@ -21,7 +21,7 @@ test "a service gets its wave exactly when it doesn't reach a silent agent" (
   truth = diagram_of(calls, booked)
   model = Model(truth)
   silent = model.services().filter(service => quiet == service)
-  for service, agent in settled(truth, silent.first()) {
+  for service, agent in settled(truth, silent) {
     if silent.has(service) { continue }
     expected: Int? = if model.wave_depends_on(service, silent) { none } else { model.wave(service) }
     expect agent.knowledge.wave() == expected

@@ -1,5 +1,5 @@
 import ./diagram { Diagram }
-import ./model { Booking, Call, Model, Small, diagram_of }
+import ./model { Booking, Call, Early, Model, Small, diagram_of }
 import ./network { Faults }
 import ./simulation { Scenario }
 
@@ -42,8 +42,6 @@ test "there's no clash if only an unanswered agent's calls would show it" {
   expect clash_in("a -> b\nb -> c", [(1, 1)], silent: [0, 2]) is none
 }
 
-type Early = Int where 1 <= it <= 60
-
 test "whatever the faults, a clash is real, and a plan with none keeps its bookings" (
   calls: List<Call>,
   booked: [Booking?; 3],
@@ -56,7 +54,7 @@ test "whatever the faults, a clash is real, and a plan with none keeps its booki
     seed,
     faults: Faults { loss: 30.0, max_delay: 4 },
     stops: Map.of(stops.filter_map(stop => stop), ((service, at)) => (Service(service), Int(at))),
-    patience: u32(patience),
+    patience: u32(patience + 1),
   }
 
   found = simulation.run(truth, scenario).plan

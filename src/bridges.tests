@@ -1,17 +1,13 @@
-import ./plan { Group }
-
-fn listed(take members: List<Service>, wave: Int?) -> Group {
-  Group { members, is_finished: wave is not none, wave, cycle: none, waiting_for: [] }
-}
+import ./plan { group_of }
 
 fn need_of(caller: Service, callee: Service, max_group: GroupLimit? = none) -> Need {
   found = Plan {
     groups: [
-      listed([0, 1], 1),
-      listed([2], 1),
-      listed([3], 2),
-      listed([4, 5], none),
-      listed([6], none),
+      group_of([0, 1], wave: 1),
+      group_of([2], wave: 1),
+      group_of([3], wave: 2),
+      group_of([4, 5], is_finished: false),
+      group_of([6], is_finished: false),
     ],
     unanswered: [7, 8],
   }

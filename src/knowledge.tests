@@ -1,9 +1,6 @@
-import ./diagram { Diagram }
+import ./diagram
+import ./gossip { fresh, settled }
 import ./model { Call, Model, Small, diagram_of }
-
-fn fresh(truth: Diagram, service: Service) -> Knowledge {
-  Knowledge(service, truth.callers[service], truth.callees[service])
-}
 
 // Passes labels both ways along one call.
 fn exchange(edit agents: List<Knowledge>, caller: Service, callee: Service) {
@@ -13,21 +10,8 @@ fn exchange(edit agents: List<Knowledge>, caller: Service, callee: Service) {
   _ = agents[caller].learn_from_callee(from_callee)
 }
 
-// What each agent knows once labels have had time to cross every call between answering agents.
-fn settled(truth: Diagram, silent: [Service]) -> List<Knowledge> {
-  var agents = List.filled_by(truth.names.size, service => fresh(truth, service))
-  for _ in 0..2 * agents.size {
-    for caller, callees in truth.callees {
-      for callee in callees {
-        if not silent.has(caller) and not silent.has(callee) {
-          exchange(edit agents, caller, callee)
-        }
-      }
-    }
-  }
-
-  agents
-}
+// Finding the groups takes fewer rounds than finding their waves.
+const rounds_per_agent = 2
 
 test "a group is finished exactly when no silent agent could add to it" (
   calls: List<Call>,
@@ -37,10 +21,11 @@ test "a group is finished exactly when no silent agent could add to it" (
   truth = diagram_of(calls)
   model = Model(truth)
   silent = model.services().filter(service => quiet == service or also_quiet == service)
-  for service, agent in settled(truth, silent) {
+  for service, agent in settled(truth, silent, rounds_per_agent) {
     if silent.has(service) { continue }
-    expect agent.is_group_finished() == not model.group_depends_on(service, silent)
-    if agent.is_group_finished() { expect agent.members().list() == model.group(service) }
+    known = agent.knowledge
+    expect known.is_group_finished() == not model.group_depends_on(service, silent)
+    if known.is_group_finished() { expect known.members().list() == model.group(service) }
   }
 }
 
@@ -52,14 +37,14 @@ test "no order of labels and crashes finishes a wrong group" (
 ) {
   truth = diagram_of(calls)
   model = Model(truth)
-  var agents = model.services().map(service => fresh(truth, service))
+  var agents = model.services().map(service => fresh(truth, service).knowledge)
   for step in steps {
     match step {
       :cross(at) => if calls.size > 0 {
         call = calls[Int(at) % calls.size]
         exchange(edit agents, call.from, call.to)
       }
-      :forget(service) => agents[service] = fresh(truth, service)
+      :forget(service) => agents[service] = fresh(truth, service).knowledge
     }
 
     for service, agent in agents {
@@ -70,11 +55,11 @@ test "no order of labels and crashes finishes a wrong group" (
 }
 
 test "two silent agents may close a cycle that nobody else can see" {
-  agents = settled(diagram.parse("a -> b\nb -> c"), silent: [0, 2])
-  expect not agents[1].is_group_finished()
+  agents = settled(diagram.parse("a -> b\nb -> c"), silent: [0, 2], rounds_per_agent)
+  expect not agents[1].knowledge.is_group_finished()
 }
 
 test "a silent caller doesn't hold up the group that it calls" {
-  agents = settled(diagram.parse("a -> b\nb -> c\nc -> b"), silent: [0])
-  expect agents[1].is_group_finished() and agents[1].members().list() == [1, 2]
+  agents = settled(diagram.parse("a -> b\nb -> c\nc -> b"), silent: [0], rounds_per_agent)
+  expect agents[1].knowledge.is_group_finished() and agents[1].knowledge.members().list() == [1, 2]
 }

@@ -13,6 +13,9 @@ pub fn Call.pair(self) -> (Size, Size) { (@from, @to) }
 pub type NearWave = Int where 1 <= it <= 9
 pub data Booking { service: Small, wave: NearWave }
 
+// A tick that's soon enough for the agents still to be at work.
+pub type Early = Int where 0 <= it <= 60
+
 pub fn diagram_of(calls: [Call], booked: [Booking?] = []) -> Diagram {
   names: List<Name> = List.filled_by(service_count, service => "s{service}")
   var truth = Diagram.of(names, calls.map(call => call.pair()))

@@ -1,6 +1,7 @@
+import ./plan { group_of }
+
 test "if every agent answered but time ran out, it says so" {
-  group = Group { members: [0], is_finished: false, wave: none, cycle: none, waiting_for: [] }
-  found = Plan { groups: [group], unanswered: [] }
+  found = Plan { groups: [group_of([0], is_finished: false)], unanswered: [] }
   expect plan_text(found, ["a"], booked: Map(), bridged: [], max_group: none) == """
     Incomplete: no wave yet
       Group 1: a

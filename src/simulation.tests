@@ -1,6 +1,6 @@
 import graph
 import ./gossip { fresh, settled }
-import ./model { Booking, Call, Model, Small, diagram_of, nearest_causes }
+import ./model { Booking, Call, Early, Model, Small, diagram_of, nearest_causes }
 
 fn stormy(seed: Int) -> Scenario {
   Scenario {
@@ -91,8 +91,6 @@ test "exactly what depends on a silent agent is incomplete" (
   }
 }
 
-type Early = Int where 0 <= it <= 60
-
 test "an agent that dies partway is named as the cause of all that's incomplete" (
   calls: List<Call>,
   victim: Small,
@@ -180,7 +178,7 @@ fn still_needs(truth: Diagram, live: Agent, dead: Agent) -> Bool {
   service = live.knowledge.service
   var told = copy live, told_by_others = copy live
   told.learn(dead.knowledge)
-  for other in settled(truth, silent: service) {
+  for other in settled(truth, silent: [service]) {
     if other.knowledge.service != dead.knowledge.service { told_by_others.learn(other.knowledge) }
   }
 
