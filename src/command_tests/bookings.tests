@@ -255,3 +255,33 @@ test "whatever the faults, a plan shows each booking once: in its wave, or as no
     }
   })
 }
+
+test "a bridge to a booked group is needed until its booked wave" with scenarios {
+  with_tool(() => {
+    input = "pay -> fraud, db\nfraud -> pay\nweb -> pay\nwiki -> pay\nwiki ~> pay\n"
+    result = run_command("--book fraud 4", input: input)
+    expect result.exit_code == 0 and result.stdout == """
+      Wave 1
+        Group 1: db
+        Group 2: wiki
+      Wave 4
+        Group 3: fraud, pay
+          booked: fraud for wave 4
+          cycle: fraud -> pay -> fraud
+      Wave 5
+        Group 4: web
+      Bridges
+        wiki ~> pay: needed from wave 1 to wave 4
+      Complete: 5 services in 4 groups and 5 waves.
+
+      """
+  })
+}
+
+test "a refusal names the booking at the end of a chain of calls" with scenarios {
+  with_tool(() => {
+    reason = "it depends on db, which is booked for wave 5"
+    expect run_command("--book web 6 --book db 5", input: "web -> login\nlogin -> db\n")
+      == refusal("web is booked for wave 6, but can't move before wave 7, since {reason}")
+  })
+}

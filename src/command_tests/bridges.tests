@@ -10,6 +10,8 @@ test "a bridge for anything but a call between two services is refused" with sce
       ("c ~> b\na -> b\na ~>\n", "line 1: there's no call c -> b to bridge"),
       ("a -> a\n\na ~> a\n", "line 3: a call from a to itself can't be bridged"),
       ("a -> b\na ~> # b\n", "line 2: a bridge has to name a callee after ~>"),
+      ("# bridges only\na ~> b\n", "line 2: there's no call a -> b to bridge"),
+      ("a -> b\na ~>\nb -> c;\n", "line 3: a name can't have \";\" (U+003B)"),
       (
         "a -> b ~> c\n",
         "line 1: a line can't have both arrows, -> and ~>, but found \"~\" (U+007E)",

@@ -157,3 +157,52 @@ test "bad options are refused" with scenarios {
     expect result.exit_code == 2 and result.stdout == ""
   })
 }
+
+test "a seed always gives the same plan and the same traffic" with scenarios {
+  with_tool(() => {
+    options = "--seed 9 --loss 60 --repeats 30 --delay 9 --crashes 10 --patience 2000"
+    result = run_command(options, input: "a -> a, b\nb -> c\nc -> b, d\nd -> a, e\n")
+    expect result.exit_code == 0 and result.stdout == """
+      Wave 1
+        Group 1: e
+      Wave 2
+        Group 2: a, b, c, d
+          cycle: b -> c -> b
+      Complete: 5 services in 2 groups and 2 waves.
+
+      """
+    expect result.stderr == "Simulated 120 ticks, 356 messages (221 lost) and 40 crashes.\n"
+  })
+}
+
+test "a service between two silent agents waits for both" with scenarios {
+  with_tool(() => {
+    result = run_command("--silent a --silent c", input: "a -> b\nb -> c\nc -> d\n")
+    expect result.exit_code == 1 and result.stdout == """
+      Wave 1
+        Group 1: d
+      Incomplete: no wave yet
+        Group 2: b
+          members: incomplete, there may be more
+          waiting for: a, c
+      Unanswered: a, c
+      Incomplete: 1 of 4 services placed in a wave.
+
+      """
+    expect result.stderr == "Simulated 202 ticks, 194 messages (17 lost) and 5 crashes.\n{hint}\n"
+  })
+}
+
+test "a bridge is listed even if every message is lost" with scenarios {
+  with_tool(() => {
+    result = run_command("--loss 100", input: "a -> b\nb -> a\nb ~> a\n")
+    expect result.exit_code == 1 and result.stdout == """
+      Bridges
+        b ~> a: incomplete
+      Unanswered: a, b
+      Incomplete: 0 of 2 services placed in a wave.
+
+      """
+    expect result.stderr == "Simulated 200 ticks, 152 messages (152 lost) and 5 crashes.\n{hint}\n"
+  })
+}

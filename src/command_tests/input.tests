@@ -116,3 +116,18 @@ test "a comment doesn't swallow the lines of a file that has other line endings"
       == refusal("line 1: lines have to end with LF or CR LF, not {code}")
   })
 }
+
+test "CR LF, a repeated call and both forms of an accent can come together" with scenarios {
+  with_tool(() => {
+    result = run_command("", input: "cr\u{e9}dit -> b\r\nb -> cre\u{301}dit\r\nb -> db, db\r\n")
+    expect result.exit_code == 0 and result.stdout == """
+      Wave 1
+        Group 1: db
+      Wave 2
+        Group 2: b, crédit
+          cycle: b -> crédit -> b
+      Complete: 3 services in 2 groups and 2 waves.
+
+      """
+  })
+}
