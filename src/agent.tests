@@ -1,9 +1,9 @@
-import ./diagram
 import ./gossip { fresh, settled }
 import ./model { Booking, Call, Model, Small, diagram_of }
+import ./reader
 
 fn waves(text: Str) -> List<Int?> {
-  settled(diagram.parse(text)).map(agent => agent.knowledge.wave())
+  settled(reader.parse(text)).map(agent => agent.knowledge.wave())
 }
 
 expect waves("a") == [1]

@@ -1,11 +1,12 @@
 import ./diagram { Diagram }
 import ./model { Booking, Call, Early, Model, Small, diagram_of }
 import ./network { Faults }
+import ./reader
 import ./simulation { Scenario }
 
 // The services are named a, b, c and so on, and numbered from 0.
 fn clash_in(text: Str, booked: [(Service, BookedWave)], silent: [Service] = []) -> Clash? {
-  var truth = diagram.parse(text)
+  var truth = reader.parse(text)
   for (service, wave) in booked { truth.book(service, wave) }
   found = simulation.run(truth, Scenario { stops: Map.of(silent, service => (service, 0)) }).plan
   first_clash(found, truth.bookings, truth.names.size)

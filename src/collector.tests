@@ -1,5 +1,6 @@
 import ./agent { Agent }
 import ./gossip { fresh, settled }
+import ./reader
 
 // Service 0 calls service 1, which has its wave from the start.
 fn callee() -> Agent { Agent(1, callers: [0], callees: []) }
@@ -76,7 +77,7 @@ test "a quiet agent's wave is kept if it got through, even when that taught noth
 
 test "a quiet member is unanswered only if it's the way to what another member lacks" {
   // The ring 0 -> 1 -> 2 -> 0, where 1 and 2 learn everything, and 0 hears from just one side.
-  truth = diagram.parse("a -> b\nb -> c\nc -> a")
+  truth = reader.parse("a -> b\nb -> c\nc -> a")
   done = settled(truth)
   heard = each(1, 2)
   var live = fresh(truth, 0), collector = Collector(3, patience: 10)

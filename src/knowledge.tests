@@ -1,6 +1,6 @@
-import ./diagram
 import ./gossip { fresh, settled }
 import ./model { Call, Model, Small, diagram_of }
+import ./reader
 
 // Passes labels both ways along one call.
 fn exchange(edit agents: List<Knowledge>, caller: Service, callee: Service) {
@@ -55,11 +55,11 @@ test "no order of labels and crashes finishes a wrong group" (
 }
 
 test "two silent agents may close a cycle that nobody else can see" {
-  agents = settled(diagram.parse("a -> b\nb -> c"), silent: [0, 2], rounds_per_agent)
+  agents = settled(reader.parse("a -> b\nb -> c"), silent: [0, 2], rounds_per_agent)
   expect not agents[1].knowledge.is_group_finished()
 }
 
 test "a silent caller doesn't hold up the group that it calls" {
-  agents = settled(diagram.parse("a -> b\nb -> c\nc -> b"), silent: [0], rounds_per_agent)
+  agents = settled(reader.parse("a -> b\nb -> c\nc -> b"), silent: [0], rounds_per_agent)
   expect agents[1].knowledge.is_group_finished() and agents[1].knowledge.members().list() == [1, 2]
 }

@@ -10,6 +10,8 @@ import ./diagram { BookedWave, Diagram }
 import ./network { Faults, Percent, Ticks }
 import ./plan { GroupLimit }
 import ./printout
+import ./reader
+import ./refusal
 import ./simulation { Scenario }
 
 // Finds the services that must move together, and numbers their migration waves. FILE, or else
@@ -47,11 +49,11 @@ type Failure = bad_input(Text) | write_failed(Text)
 fn read_diagram(file: cli.File?) -> Diagram {
   bytes = io.reader_or_stdin(file?.path()).read_all() catch e { fail Failure.bad_input("{e}") }
   text = bytes.utf8() else fail Failure.bad_input("the input isn't UTF-8")
-  diagram.parse(text) catch e {
+  reader.parse(text) catch e {
     fail Failure.bad_input(match e {
-      diagram.BadLine(line) => "line {line.number}: {line.fault.message()}"
-      diagram.BadBridge(line) => "line {line.number}: {line.fault.message()}"
-      diagram.NoServices(_) => "the diagram has no services"
+      refusal.BadLine(line) => "line {line.number}: {line.fault.message()}"
+      refusal.BadBridge(line) => "line {line.number}: {line.fault.message()}"
+      refusal.NoServices(_) => "the diagram has no services"
     })
   }
 }

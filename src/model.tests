@@ -1,6 +1,7 @@
 // A slow and obvious reading of the spec, which sees every call and shares no logic with the
 // agents.
-import ./diagram { Bookings, Diagram, Name }
+import ./diagram { Bookings, Diagram }
+import ./names { Name }
 
 // Few enough services that generated calls often form cycles.
 pub const service_count = 7

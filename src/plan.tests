@@ -1,12 +1,12 @@
 import ./agent { Agent }
-import ./diagram
 import ./gossip { fresh, settled }
+import ./reader
 
 fn report_of(agent: Agent) -> Frozen<Snapshot>? { Snapshot.of(agent) }
 
 // Every agent's report, where a silent one never said anything to anyone.
 fn reports_of(text: Str, silent: [Service] = []) -> List<Frozen<Snapshot>?> {
-  var reports = settled(diagram.parse(text), silent).map(agent => report_of(agent))
+  var reports = settled(reader.parse(text), silent).map(agent => report_of(agent))
   for service in silent { reports[service] = none }
   reports
 }
@@ -67,7 +67,7 @@ test "an agent that passed on its wave but never reported still holds up its cal
 test "a member whose report is out of date leaves its group unfinished" {
   text = "a -> b\nb -> a"
   var reports = reports_of(text)
-  reports[1] = report_of(fresh(diagram.parse(text), 1))
+  reports[1] = report_of(fresh(reader.parse(text), 1))
   expect Plan(reports).groups == [
     group_of([0], is_finished: false, waiting_for: []),
     group_of([1], is_finished: false, waiting_for: []),
@@ -77,13 +77,13 @@ test "a member whose report is out of date leaves its group unfinished" {
 test "a group that only needs more time doesn't blame a silent caller" {
   text = "a -> b\nb -> c"
   var reports = reports_of(text, silent: [0])
-  reports[1] = report_of(fresh(diagram.parse(text), 1))
+  reports[1] = report_of(fresh(reader.parse(text), 1))
   expect Plan(reports).groups
     == [group_of([2], wave: 1), group_of([1], is_finished: false, waiting_for: [])]
 }
 
 test "a group that two silent agents may join waits for both, but not for one behind them" {
-  report = report_of(fresh(diagram.parse("a -> b\nb -> c\nc -> d"), 1))
+  report = report_of(fresh(reader.parse("a -> b\nb -> c\nc -> d"), 1))
   expect Plan([none, report, none, none]).groups
     == [group_of([1], is_finished: false, waiting_for: [0, 2])]
 }
@@ -96,7 +96,7 @@ test "a silent caller isn't a cause once everything that the group reaches has b
 
 test "one part of an unfinished group doesn't show another part's cycle" {
   text = "a -> b\nb -> a, c\nc -> d\nd -> b"
-  truth = diagram.parse(text)
+  truth = reader.parse(text)
 
   // d hears from b both ways, by a report of b's that has nothing from a.
   var b = fresh(truth, 1), c = fresh(truth, 2), d = fresh(truth, 3)

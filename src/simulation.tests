@@ -1,6 +1,7 @@
 import graph
 import ./gossip { fresh, settled }
 import ./model { Booking, Call, Early, Model, Small, diagram_of, nearest_causes }
+import ./reader
 
 fn stormy(seed: Int) -> Scenario {
   Scenario {
@@ -280,7 +281,7 @@ test "a run that's cut short blames only the agents that a group depends on" {
 }
 
 test "a death that splits a group leaves each part with no cycle but its own" {
-  truth = diagram.parse("a -> b\nb -> a, c\nc -> a, d\nd -> b")
+  truth = reader.parse("a -> b\nb -> a, c\nc -> a, d\nd -> b")
   expect_safe(
     truth,
     run(truth, Scenario { ..stormy(0), stops: Map.of_pairs([(Service(2), Int(2))]) }).plan,
@@ -288,12 +289,12 @@ test "a death that splits a group leaves each part with no cycle but its own" {
 }
 
 test "nothing is claimed if every message is lost" {
-  found = run(diagram.parse("a -> b"), Scenario { faults: Faults { loss: 100.0 } }).plan
+  found = run(reader.parse("a -> b"), Scenario { faults: Faults { loss: 100.0 } }).plan
   expect found == Plan { groups: [], unanswered: [0, 1] }
 }
 
 test "a seed repeats its run" {
-  truth = diagram.parse("a -> b\nb -> a")
+  truth = reader.parse("a -> b\nb -> a")
   expect run(truth, stormy(1)) == run(truth, stormy(1))
   expect run(truth, stormy(1)) != run(truth, stormy(2))
 }

@@ -1,11 +1,11 @@
 // Lost messages, crashes, dead agents and too little patience.
 import server/scenarios { run_command, write_file }
 import /test/reference { Bank }
-import ../diagram
 import ../main { refusal, with_tool }
 import ../model { Call, Small }
 import ../network { Faults }
 import ../printout
+import ../reader
 import ../simulation { Scenario }
 import ./bank { bank_file, bank_plan, bank_plan_from, plan_without_fraud }
 import ./generated { ShortWait, small_bank, stop_option }
@@ -133,7 +133,7 @@ test "an incomplete plan that blames nobody has no hint" with scenarios {
 
 // The plan is the same whatever the faults, so only the traffic shows an option that's ignored.
 test "each option reaches the simulation" with scenarios {
-  truth = diagram.parse(bank_file.utf8_lossy())
+  truth = reader.parse(bank_file.utf8_lossy())
   outcome = simulation.run(truth, Scenario {
     seed: 7,
     faults: Faults { loss: 20.0, repeats: 40.0, max_delay: 6 },
