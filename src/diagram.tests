@@ -1,6 +1,5 @@
 import ./model { Call, diagram_of }
 import ./reader { parse }
-import ./refusal { BadBridge }
 
 test "services are numbered by name, and each call is known at both ends" {
   expect parse("web -> pay, accounts\npay -> accounts\nalone\n") == Diagram {
@@ -43,7 +42,7 @@ test "a bridge takes out just its own call, or else the first bad one is refused
   text = lines.join("\n")
   if bridges.find_where(call => call.from == call.to or not calls.has(call)) is some(at) {
     _ = parse(text) catch e {
-      expect e is BadBridge(line) and line.number == at + 1
+      expect e is :bad_line(number, fault) and number == at + 1 and fault is not :syntax(_, _)
       return
     }
 

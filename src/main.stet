@@ -11,7 +11,6 @@ import ./network { Faults, Percent, Ticks }
 import ./plan { GroupLimit }
 import ./printout
 import ./reader
-import ./refusal
 import ./simulation { Scenario }
 
 // Finds the services that must move together, and numbers their migration waves. FILE, or else
@@ -49,13 +48,7 @@ type Failure = bad_input(Text) | write_failed(Text)
 fn read_diagram(file: cli.File?) -> Diagram {
   bytes = io.reader_or_stdin(file?.path()).read_all() catch e { fail Failure.bad_input("{e}") }
   text = bytes.utf8() else fail Failure.bad_input("the input isn't UTF-8")
-  reader.parse(text) catch e {
-    fail Failure.bad_input(match e {
-      refusal.BadLine(line) => "line {line.number}: {line.fault.message()}"
-      refusal.BadBridge(line) => "line {line.number}: {line.fault.message()}"
-      refusal.NoServices(_) => "the diagram has no services"
-    })
-  }
+  reader.parse(text) catch refusal { fail Failure.bad_input(refusal.message()) }
 }
 
 fn service_named(name: Str, truth: Diagram) -> diagram.Service {

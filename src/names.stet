@@ -18,31 +18,31 @@ pub fn parse_name(part: Str) -> Name {
 
 fn fault_in_name(name: Str) -> Fault? {
   chars = name.char_list()
-  last = chars.last() else return Fault { problem: :missing_name, char: none }
-  if name.starts_with("//") { return Fault { problem: :slash_comment, char: none } }
-  if name.has(',') { return Fault { problem: :several_names, char: ',' } }
-  if name.contains("->") { return Fault { problem: :several_names, char: '>' } }
+  last = chars.last() else return :syntax(:missing_name, none)
+  if name.starts_with("//") { return :syntax(:slash_comment, none) }
+  if name.has(',') { return :syntax(:several_names, ',') }
+  if name.contains("->") { return :syntax(:several_names, '>') }
 
   var takes_accent = false
   for char in chars {
     if char is '_' | '-' | '.' | '/' | ':' | '@' | '$' | '+' or char.is_space() {
       takes_accent = false
     } else if not is_visible(char) {
-      return Fault { problem: :unprintable, char }
+      return :syntax(:unprintable, char)
     } else if unicode.is_letter(char) or unicode.is_digit(char) {
       takes_accent = true
     } else if unicode.category(char) is not :nonspacing_mark | :spacing_mark {
-      return Fault { problem: :bad_character, char }
+      return :syntax(:bad_character, char)
     } else if not takes_accent {
-      return Fault { problem: :bare_accent, char }
+      return :syntax(:bare_accent, char)
     }
   }
 
-  if chars[0] == '-' { return Fault { problem: :bad_start, char: '-' } }
-  if last is '-' | '.' | ':' { return Fault { problem: :bad_end, char: last } }
+  if chars[0] == '-' { return :syntax(:bad_start, '-') }
+  if last is '-' | '.' | ':' { return :syntax(:bad_end, last) }
 
   // A space is blamed last, since in "a --> b" or "a => b" it's the arrow that's wrong.
-  Fault { problem: :several_names, char: try chars.first_where(char => char.is_space()) }
+  Fault.syntax(:several_names, try chars.first_where(char => char.is_space()))
 }
 
 pub fn is_visible(char: Char) -> Bool {

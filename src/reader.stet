@@ -2,7 +2,7 @@
 import unicode
 import ./diagram { Diagram, Service }
 import ./names { Name, parse_name, position }
-import ./refusal { BadBridge, BadLine, BridgeFault, Fault, NoServices }
+import ./refusal { Fault, Refusal }
 
 // One line of the text.
 data Entry { caller: Name, callees: List<Name>, is_bridge: Bool }
@@ -14,7 +14,7 @@ pub fn parse(text: Str) -> Diagram {
 
   var entries = List<Entry>(), bridge_lines = List<(Int, Entry)>()
   for index, line in unicode.nfc(text).lines() {
-    found = parse_line(line) catch fault { fail BadLine { number: index + 1, fault } }
+    found = parse_line(line) catch fault { fail Refusal.bad_line(index + 1, fault) }
     entry = found else continue
     if entry.is_bridge { bridge_lines.push((index + 1, entry)) } else { entries.push(entry) }
   }
@@ -35,11 +35,11 @@ pub fn parse(text: Str) -> Diagram {
   var bridges = List<(Service, Service)>()
   for (number, entry) in bridge_lines {
     bridges.append(bridged_calls(entry, names, calls) catch fault {
-      fail BadBridge { number, fault }
+      fail Refusal.bad_line(number, fault)
     })
   }
 
-  if names.is_empty() { fail NoServices {} }
+  if names.is_empty() { fail Refusal.no_services }
   Diagram.of(names, calls, bridges)
 }
 
@@ -48,16 +48,16 @@ fn bridged_calls(
   sorted_names: [Name],
   sorted_calls: [(Service, Service)],
 ) -> List<(Service, Service)> {
-  if entry.callees.is_empty() { fail BridgeFault.no_callee }
+  if entry.callees.is_empty() { fail Fault.bridge_without_callee }
   entry.callees.map(name => {
-    if name == entry.caller { fail BridgeFault.to_itself(name) }
+    if name == entry.caller { fail Fault.bridge_to_itself(name) }
     if position(sorted_names, entry.caller) is some(caller)
         and position(sorted_names, name) is some(callee)
         and has_call(sorted_calls, (caller, callee)) {
       return (caller, callee)
     }
 
-    fail BridgeFault.no_such_call(entry.caller, name)
+    fail Fault.bridge_without_call(entry.caller, name)
   })
 }
 
@@ -67,10 +67,10 @@ fn has_call(sorted_calls: [(Service, Service)], call: (Service, Service)) -> Boo
 
 // Returns none if the line is blank, or just a comment.
 fn parse_line(line: Str) -> Entry? {
-  if inner_line_break(line) is some(char) { fail Fault { problem: :line_ending, char } }
+  if inner_line_break(line) is some(char) { fail Fault.syntax(:line_ending, char) }
   (content, comment) = line.cut('#')
   if comment is not none and content.bytes.last() is some(before) and before is not ' ' | '\t' {
-    fail Fault { problem: :stray_hash, char: '#' }
+    fail Fault.syntax(:stray_hash, '#')
   }
 
   if content.is_blank() { none } else { parse_entry(content) }
@@ -84,7 +84,7 @@ fn inner_line_break(line: Str) -> Char? {
 
 fn parse_entry(content: Str) -> Entry {
   is_bridge = content.contains("~>")
-  if is_bridge and content.contains("->") { fail Fault { problem: :both_arrows, char: '~' } }
+  if is_bridge and content.contains("->") { fail Fault.syntax(:both_arrows, '~') }
 
   (before, after) = content.cut_text(if is_bridge { "~>" } else { "->" })
   caller = parse_name(before)
@@ -93,6 +93,6 @@ fn parse_entry(content: Str) -> Entry {
   }
 
   // A bridge with no callee is refused later, with the other bridges that can't be used.
-  if after is not none and not is_bridge { fail Fault { problem: :bare_arrow, char: none } }
+  if after is not none and not is_bridge { fail Fault.syntax(:bare_arrow, none) }
   Entry { caller, callees: [], is_bridge }
 }

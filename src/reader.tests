@@ -6,12 +6,10 @@ test "order, repeats, spacing and comments don't matter" {
 }
 
 expect parse("a -> b # a stray CR\r\r\n\u{c}\n") == parse("a -> b")
-expect parse("") fails NoServices {}
+expect parse("") fails :no_services
 
 fn is_refused(text: Str, number: Int, problem: Problem, char: Char?) -> Bool {
-  _ = parse(text) catch e {
-    return e is BadLine(line) and line == BadLine { number, fault: Fault { problem, char } }
-  }
+  _ = parse(text) catch e { return e == :bad_line(number, :syntax(problem, char)) }
 
   false
 }
@@ -88,7 +86,7 @@ test "a line is read as just the calls that it shows, or else is refused" (typed
     expect found.names == names.sorted() and found.callees.sum(callees => callees.size) == 2
     expect found.callees[caller].map(callee => found.names[callee]) == names[1..].sorted()
   } else {
-    expect parse(text) fails BadLine { number: 2, .. }
+    expect parse(text) fails :bad_line(2, :syntax(_, _))
   }
 }
 
@@ -97,7 +95,7 @@ test "what's commented out in a common notation never adds a service or a call" 
   kept = each("", "s{call.from} -> s{call.to}, ")
   rest = each("", "s{call.to}", "s{call.to} -> s{call.from}")
   found = parse("web -> db\n{kept}{marker}{each("", " ")}{rest}") catch e {
-    expect e is BadLine(line) and line.number == 2
+    expect e is :bad_line(2, :syntax(_, _))
     return
   }
 
@@ -180,7 +178,7 @@ test "a diagram that's cut or wrapped is read only if each line ends with a name
 }
 
 fn is_refused_at(text: Str, number: Int) -> Bool {
-  _ = parse(text) catch e { return e is BadLine(line) and line.number == number }
+  _ = parse(text) catch e { return e is :bad_line(at, :syntax(_, _)) and at == number }
   false
 }
 
@@ -205,7 +203,7 @@ test "a line with both arrows is refused" {
   expect is_refused("a -> b, c\n{line}", 2, :both_arrows, '~')
 }
 
-expect parse("a ~> b") fails BadBridge { number: 1, .. }
+expect parse("a ~> b") fails :bad_line(1, :bridge_without_call("a", "b"))
 expect is_refused("a -> b\n~> b", 2, :missing_name, none)
 expect is_refused("a -> b\na ~> b,", 2, :missing_name, none)
 expect is_refused("a -> b\na ~> b#c", 2, :stray_hash, '#')

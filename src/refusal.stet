@@ -1,12 +1,16 @@
 // Why a diagram's text is refused, and how that's worded.
 import ./names { is_visible }
 
-pub data NoServices {}
-pub data BadLine { number: Int, fault: Fault }
+pub type Refusal = bad_line(number: Int, fault: Fault) | no_services
+
+pub type Fault =
+  | syntax(problem: Problem, char: Char?)
+  // The rest are for a ~> line that reads well, but doesn't name calls that can be bridged.
+  | bridge_without_callee
+  | bridge_to_itself(Text)
+  | bridge_without_call(caller: Text, callee: Text)
 
 // If a problem has a character at fault, its message leads up to that.
-pub data Fault { problem: Problem, char: Char? }
-
 pub table Problem | message: Str {
   missing_name    | "a service's name is missing"
   bare_arrow      | "-> needs a callee, and a service with no calls is written as its name alone"
@@ -22,21 +26,24 @@ pub table Problem | message: Str {
   both_arrows     | "a line can't have both arrows, -> and ~>, but found"
 }
 
-pub fn Fault.message(self) -> Text {
-  char = @char else return @problem.message
-  code = "U+{Int(char).hex(4).upper_ascii()}"
-  shown = if is_visible(char) { "\"{char}\" ({code})" } else { code }
-  "{@problem.message} {shown}"
+pub fn Refusal.message(self) -> Text {
+  match self {
+    :bad_line(number, fault) => "line {number}: {fault.message()}"
+    :no_services => "the diagram has no services"
+  }
 }
 
-// A ~> line that reads well, but doesn't name calls that can be bridged.
-pub data BadBridge { number: Int, fault: BridgeFault }
-pub type BridgeFault = no_callee | to_itself(Text) | no_such_call(caller: Text, callee: Text)
-
-pub fn BridgeFault.message(self) -> Text {
+fn Fault.message(self) -> Text {
   match self {
-    :no_callee => "a bridge has to name a callee after ~>"
-    :to_itself(name) => "a call from {name} to itself can't be bridged"
-    :no_such_call(caller, callee) => "there's no call {caller} -> {callee} to bridge"
+    :syntax(problem, none) => problem.message
+    :syntax(problem, some(char)) => "{problem.message} {char_text(char)}"
+    :bridge_without_callee => "a bridge has to name a callee after ~>"
+    :bridge_to_itself(name) => "a call from {name} to itself can't be bridged"
+    :bridge_without_call(caller, callee) => "there's no call {caller} -> {callee} to bridge"
   }
+}
+
+fn char_text(char: Char) -> Text {
+  code = "U+{Int(char).hex(4).upper_ascii()}"
+  if is_visible(char) { "\"{char}\" ({code})" } else { code }
 }
