@@ -16,6 +16,7 @@ pub fn parse_name(part: Str) -> Name {
   name
 }
 
+// Returns none if the name is a good one.
 fn fault_in_name(name: Str) -> Fault? {
   chars = name.char_list()
   last = chars.last() else return :syntax(:missing_name, none)
@@ -42,7 +43,11 @@ fn fault_in_name(name: Str) -> Fault? {
   if last is '-' | '.' | ':' { return :syntax(:bad_end, last) }
 
   // A space is blamed last, since in "a --> b" or "a => b" it's the arrow that's wrong.
-  Fault.syntax(:several_names, try chars.first_where(char => char.is_space()))
+  if chars.first_where(char => char.is_space()) is some(space) {
+    return :syntax(:several_names, space)
+  }
+
+  none
 }
 
 pub fn is_visible(char: Char) -> Bool {

@@ -4,61 +4,111 @@ import ./diagram { Diagram, Service }
 import ./names { Name, parse_name, position }
 import ./refusal { Fault, Refusal }
 
-// One line of the text.
-data Entry { caller: Name, callees: List<Name>, is_bridge: Bool }
+// A line that isn't blank, or just a comment.
+data Line { number: Int, entry: Entry }
+
+type Entry =
+  | lone_service(Name)
+  | calls(caller: Name, callees: List<Name>)
+  | bridges(caller: Name, callees: List<Name>)
+  | bridge_without_callee  // Like any bad bridge, it's refused only once every line has been read.
 
 // Reads lines such as "payments -> ledger, fraud # a comment" and "payments ~> fraud". Names are
 // kept in NFC, so that an accent is the same whether it was written as one character or two.
 pub fn parse(text: Str) -> Diagram {
   claim if succeeds { result.names.size > 0 }
 
-  var entries = List<Entry>(), bridge_lines = List<(Int, Entry)>()
-  for index, line in unicode.nfc(text).lines() {
-    found = parse_line(line) catch fault { fail Refusal.bad_line(index + 1, fault) }
-    entry = found else continue
-    if entry.is_bridge { bridge_lines.push((index + 1, entry)) } else { entries.push(entry) }
-  }
+  lines = parse_lines(unicode.nfc(text))
+  names = names_in(lines)
+  calls = calls_in(lines, names)
+  bridges = bridges_in(lines, names, calls)
 
-  var names = entries.flat_map(entry => entry.callees + [entry.caller])
-  names.sort()
-  names.dedup()
-
-  var calls = List<(Service, Service)>()
-  for entry in entries {
-    caller = position(names, entry.caller) else panic("every caller was named")
-    for name in entry.callees {
-      calls.push((caller, position(names, name) else panic("every callee was named")))
-    }
-  }
-
-  calls.sort()
-  var bridges = List<(Service, Service)>()
-  for (number, entry) in bridge_lines {
-    bridges.append(bridged_calls(entry, names, calls) catch fault {
-      fail Refusal.bad_line(number, fault)
-    })
-  }
-
+  // This comes last, so that a text with only ~> lines is refused for the first of them.
   if names.is_empty() { fail Refusal.no_services }
   Diagram.of(names, calls, bridges)
 }
 
-fn bridged_calls(
-  entry: Entry,
+fn parse_lines(text: Str) -> List<Line> {
+  var lines = List<Line>()
+  for index, line in text.lines() {
+    number = index + 1
+    found = parse_line(line) catch fault { fail Refusal.bad_line(number, fault) }
+    if found is some(entry) { lines.push(Line { number, entry }) }
+  }
+
+  lines
+}
+
+// The services' names, sorted and without repeats. A bridge never adds one.
+fn names_in(lines: [Line]) -> List<Name> {
+  var names = List<Name>()
+  for line in lines {
+    match line.entry {
+      :lone_service(name) => names.push(name)
+      :calls(caller, callees) => names.append(callees + [caller])
+      :bridges(_, _) | :bridge_without_callee => {}
+    }
+  }
+
+  names.sort()
+  names.dedup()
+  names
+}
+
+// The calls that the -> lines give, sorted.
+fn calls_in(lines: [Line], sorted_names: [Name]) -> List<(Service, Service)> {
+  var calls = List<(Service, Service)>()
+  for line in lines {
+    :calls(caller, callees) = line.entry else continue
+    for callee in callees {
+      calls.push(call_between(caller, callee, sorted_names) else panic("both ends were named"))
+    }
+  }
+
+  calls.sort()
+  calls
+}
+
+// The calls that the ~> lines name. It refuses the first line that names anything else.
+fn bridges_in(
+  lines: [Line],
   sorted_names: [Name],
   sorted_calls: [(Service, Service)],
 ) -> List<(Service, Service)> {
-  if entry.callees.is_empty() { fail Fault.bridge_without_callee }
-  entry.callees.map(name => {
-    if name == entry.caller { fail Fault.bridge_to_itself(name) }
-    if position(sorted_names, entry.caller) is some(caller)
-        and position(sorted_names, name) is some(callee)
-        and has_call(sorted_calls, (caller, callee)) {
-      return (caller, callee)
-    }
+  var bridges = List<(Service, Service)>()
+  for line in lines {
+    match line.entry {
+      :lone_service(_) | :calls(_, _) => {}
+      :bridge_without_callee => fail Refusal.bad_line(line.number, :bridge_without_callee)
+      :bridges(caller, callees) => for callee in callees {
+        call = bridged_call(caller, callee, sorted_names, sorted_calls) catch fault {
+          fail Refusal.bad_line(line.number, fault)
+        }
 
-    fail Fault.bridge_without_call(entry.caller, name)
-  })
+        bridges.push(call)
+      }
+    }
+  }
+
+  bridges
+}
+
+fn bridged_call(
+  caller: Name,
+  callee: Name,
+  sorted_names: [Name],
+  sorted_calls: [(Service, Service)],
+) -> (Service, Service) {
+  if callee == caller { fail Fault.bridge_to_itself(caller) }
+  if call_between(caller, callee, sorted_names) is some(call) and has_call(sorted_calls, call) {
+    return call
+  }
+
+  fail Fault.bridge_without_call(caller, callee)
+}
+
+fn call_between(caller: Name, callee: Name, sorted_names: [Name]) -> (Service, Service)? {
+  (try position(sorted_names, caller), try position(sorted_names, callee))
 }
 
 fn has_call(sorted_calls: [(Service, Service)], call: (Service, Service)) -> Bool {
@@ -88,11 +138,12 @@ fn parse_entry(content: Str) -> Entry {
 
   (before, after) = content.cut_text(if is_bridge { "~>" } else { "->" })
   caller = parse_name(before)
-  if after is some(list) and not list.is_blank() {
-    return Entry { caller, callees: list.split(',').map(part => parse_name(part)), is_bridge }
+  list = after else return :lone_service(caller)
+  if list.is_blank() {
+    if is_bridge { return :bridge_without_callee }
+    fail Fault.syntax(:bare_arrow, none)
   }
 
-  // A bridge with no callee is refused later, with the other bridges that can't be used.
-  if after is not none and not is_bridge { fail Fault.syntax(:bare_arrow, none) }
-  Entry { caller, callees: [], is_bridge }
+  callees = list.split(',').map(part => parse_name(part))
+  if is_bridge { :bridges(caller, callees) } else { :calls(caller, callees) }
 }

@@ -114,10 +114,10 @@ table Ending          | text: Str {
   paragraph_separator | "\u{2029}"
 }
 
-data Line { call: Call?, has_comment: Bool, ending: Ending }
+data WrittenLine { call: Call?, has_comment: Bool, ending: Ending }
 
 test "the calls that are read are just those written, or else the text is refused" (
-  lines: List<Line>,
+  lines: List<WrittenLine>,
 ) {
   expected = diagram_of(lines.filter_map(line => line.call))
   var text = expected.names.map(name => "{name}\n").join("")
