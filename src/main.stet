@@ -4,8 +4,8 @@
 import cli
 import io
 import system
+import ./advice { Advice }
 import ./bookings
-import ./bridges
 import ./diagram { BookedWave, Diagram }
 import ./network { Faults, Percent, Ticks }
 import ./plan { GroupLimit }
@@ -87,7 +87,7 @@ fn scenario(options: Options, truth: Diagram) -> Scenario {
 
 // Returns the exit code, which says whether the plan is complete.
 fn run(options: Options) -> u8 {
-  claim before printout.plan_text(found, _, booked, _, _) { bookings.are_kept(found, booked) }
+  claim before printout.plan_text(found, _, _, booked) { bookings.are_kept(found, booked) }
 
   var truth = read_diagram(options.file)
   add_bookings(options, edit truth)
@@ -96,8 +96,8 @@ fn run(options: Options) -> u8 {
     fail Failure.bad_input(printout.clash_text(clash, truth.names, truth.bookings))
   }
 
-  bridged = bridges.assess(outcome.plan, truth.bridges, options.max_group)
-  text = printout.plan_text(outcome.plan, truth.names, truth.bookings, bridged, options.max_group)
+  advice = Advice(outcome.plan, truth.bridges, options.max_group)
+  text = printout.plan_text(outcome.plan, advice, truth.names, truth.bookings)
   io.with_stdout(printer => printer(text)) catch e {
     fail Failure.write_failed("the output was cut short: {e.text()}")
   }

@@ -1,38 +1,28 @@
-// Words a run's outcome for people.
+// Words a run's outcome, and the advice about it, for people.
+import ./advice { Advice, Suggestion }
 import ./bookings { Clash }
 import ./bridges { Bridge, Need }
 import ./diagram { Bookings, Service }
-import ./plan { Group, GroupLimit, Plan }
+import ./plan { Group, Plan }
 import ./simulation { Outcome }
-import ./suggestions
 
 pub const patience_hint =
   "An unanswered agent may only be slow. If it's running, try a greater --patience."
 
-pub fn plan_text(
-  found: Plan,
-  names: [Text],
-  booked: Bookings,
-  bridged: [Bridge],
-  max_group: GroupLimit?,
-) -> Text {
+pub fn plan_text(found: Plan, advice: Advice, names: [Text], booked: Bookings) -> Text {
   var text = "", last_heading = ""
   for index, group in found.groups {
     heading = if group.wave is some(wave) { "Wave {wave}" } else { "Incomplete: no wave yet" }
     if heading != last_heading { text.add("{heading}\n") }
     last_heading = heading
     text.add("  Group {index + 1}: {join(group.members, names, ", ")}\n")
-    for line in details(group, names, booked) { text.add("    {line}\n") }
-    if max_group is some(limit) and group.is_too_large(limit) {
-      text.add("    too large: {group.members.size.with_commas()} services\n")
-    }
+    is_too_large = advice.too_large.has(index)
+    for line in details(group, is_too_large, names, booked) { text.add("    {line}\n") }
   }
 
-  text.add(section("Bridges", bridged.map(bridge => bridge_line(bridge, names))))
-  if max_group is some(limit) {
-    text.add(section("Suggested bridges", suggestion_lines(found, names, limit)))
-  }
-
+  text.add(section("Bridges", advice.bridges.map(bridge => bridge_line(bridge, names))))
+  suggested = advice.suggestions.map(suggestion => suggestion_line(suggestion, names))
+  text.add(section("Suggested bridges", suggested))
   if not found.unanswered.is_empty() {
     text.add("Unanswered: {join(found.unanswered, names, ", ")}\n")
     for line in booked_lines(found.unanswered, names, booked, has_wave: false) {
@@ -63,26 +53,29 @@ pub fn traffic_line(outcome: Outcome) -> Text {
   "Simulated {ticks}, {messages} ({outcome.lost.with_commas()} lost) and {crashes}."
 }
 
-fn details(group: Group, names: [Text], booked: Bookings) -> List<Text> {
+fn details(group: Group, is_too_large: Bool, names: [Text], booked: Bookings) -> List<Text> {
   var lines = booked_lines(group.members, names, booked, has_wave: group.wave is not none)
   if group.cycle is some(cycle) {
     lines.push("cycle: {join(cycle + [cycle[0]], names, " -> ")}")
   }
 
-  if group.wave is not none { return lines }
-
-  lines.push(
-    if group.is_finished { "members: finished" } else { "members: incomplete, there may be more" }
-  )
-  lines.push(
-    if group.waiting_for.is_empty() {
-      "waiting for: more time (see --patience)"
-    } else {
-      "waiting for: {join(group.waiting_for, names, ", ")}"
-    }
-  )
+  if group.wave is none { lines.append(incomplete_lines(group, names)) }
+  if is_too_large {
+    lines.push("too large: {group.members.size.with_commas()} services")
+  }
 
   lines
+}
+
+fn incomplete_lines(group: Group, names: [Text]) -> List<Text> {
+  members = if group.is_finished { "finished" } else { "incomplete, there may be more" }
+  causes = if group.waiting_for.is_empty() {
+    "more time (see --patience)"
+  } else {
+    join(group.waiting_for, names, ", ")
+  }
+
+  ["members: {members}", "waiting for: {causes}"]
 }
 
 // Until a service has a wave, its booking may turn out to be one that can't be kept.
@@ -116,16 +109,10 @@ fn need_text(need: Need) -> Text {
   }
 }
 
-// Each can be pasted into the diagram.
-fn suggestion_lines(found: Plan, names: [Text], limit: GroupLimit) -> List<Text> {
-  var lines = List<Text>()
-  for index, group in found.groups {
-    for (caller, callee) in suggestions.for_group(group, limit) {
-      lines.push("{names[caller]} ~> {names[callee]} # group {index + 1}")
-    }
-  }
-
-  lines
+// It can be pasted into the diagram.
+fn suggestion_line(suggestion: Suggestion, names: [Text]) -> Text {
+  (caller, callee) = suggestion.call
+  "{names[caller]} ~> {names[callee]} # group {suggestion.group_at + 1}"
 }
 
 fn verdict(found: Plan, service_count: Int) -> Text {
