@@ -1,5 +1,5 @@
 import ./gossip { fresh, settled }
-import ./model { Booking, Call, Model, Small, diagram_of }
+import ./model { Booking, Model, Small, SmallCall, diagram_of }
 import ./reader
 
 fn waves(text: Str) -> List<Int?> {
@@ -14,7 +14,7 @@ expect waves("a -> b, c\nb -> c") == [3, 2, 1]
 expect waves("a -> b\nb -> c\nc -> a, d\nd -> e") == [3, 3, 3, 2, 1]
 
 test "a service gets its wave exactly when it doesn't reach a silent agent" (
-  calls: List<Call>,
+  calls: List<SmallCall>,
   booked: [Booking?; 3],
   quiet: Small?,
 ) {
@@ -32,7 +32,7 @@ test "a service gets its wave exactly when it doesn't reach a silent agent" (
 type Step = hear(to: Small, message: u8) | round | crash(Small)
 
 test "no order of messages and crashes gives a wrong wave" (
-  calls: List<Call>,
+  calls: List<SmallCall>,
   booked: [Booking?; 3],
   steps: List<Step>,
 ) {

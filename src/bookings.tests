@@ -1,5 +1,5 @@
 import ./diagram { Diagram }
-import ./model { Booking, Call, Early, Model, Small, diagram_of }
+import ./model { Booking, Early, Model, Small, SmallCall, diagram_of }
 import ./network { Faults }
 import ./reader
 import ./simulation { Scenario }
@@ -44,7 +44,7 @@ test "there's no clash if only an unanswered agent's calls would show it" {
 }
 
 test "whatever the faults, a clash is real, and a plan with none keeps its bookings" (
-  calls: List<Call>,
+  calls: List<SmallCall>,
   booked: [Booking?; 3],
   stops: [(Small, Early)?; 2],
   patience: Early,

@@ -1,4 +1,4 @@
-import ./model { Call, diagram_of }
+import ./model { SmallCall, diagram_of }
 import ./reader { parse }
 
 test "services are numbered by name, and each call is known at both ends" {
@@ -24,12 +24,12 @@ test "a bridge may come anywhere, and a repeat counts once" {
 }
 
 test "a bridge takes out just its own call, or else the first bad one is refused" (
-  calls: List<Call>,
+  calls: List<SmallCall>,
   picks: List<u8>,
-  strays: [Call?; 2],
+  strays: [SmallCall?; 2],
 ) {
   known = if calls.is_empty() {
-    List<Call>()
+    List<SmallCall>()
   } else {
     picks.map(pick => calls[Int(pick) % calls.size])
   }

@@ -1,5 +1,5 @@
 import ./gossip { fresh, settled }
-import ./model { Call, Model, Small, diagram_of }
+import ./model { Model, Small, SmallCall, diagram_of }
 import ./reader
 
 // Passes labels both ways along one call.
@@ -14,7 +14,7 @@ fn exchange(edit agents: List<Knowledge>, caller: Service, callee: Service) {
 const rounds_per_agent = 2
 
 test "a group is finished exactly when no silent agent could add to it" (
-  calls: List<Call>,
+  calls: List<SmallCall>,
   quiet: Small?,
   also_quiet: Small?,
 ) {
@@ -32,7 +32,7 @@ test "a group is finished exactly when no silent agent could add to it" (
 type Step = cross(call: u8) | forget(Small)
 
 test "no order of labels and crashes finishes a wrong group" (
-  calls: List<Call>,
+  calls: List<SmallCall>,
   steps: List<Step>,
 ) {
   truth = diagram_of(calls)

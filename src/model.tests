@@ -6,9 +6,9 @@ import ./names { Name }
 // Few enough services that generated calls often form cycles.
 pub const service_count = 7
 pub type Small = Int where 0 <= it < service_count
-pub data Call { from: Small, to: Small }
+pub data SmallCall { from: Small, to: Small }
 
-pub fn Call.pair(self) -> (Size, Size) { (@from, @to) }
+pub fn SmallCall.pair(self) -> (Size, Size) { (@from, @to) }
 
 // Waves that are near enough to each other that bookings often tie or clash.
 pub type NearWave = Int where 1 <= it <= 9
@@ -17,7 +17,7 @@ pub data Booking { service: Small, wave: NearWave }
 // A tick that's soon enough for the agents still to be at work.
 pub type Early = Int where 0 <= it <= 60
 
-pub fn diagram_of(calls: [Call], booked: [Booking?] = []) -> Diagram {
+pub fn diagram_of(calls: [SmallCall], booked: [Booking?] = []) -> Diagram {
   names: List<Name> = List.filled_by(service_count, service => "s{service}")
   var truth = Diagram.of(names, calls.map(call => call.pair()))
   for slot in booked {

@@ -1,6 +1,6 @@
-import ./model { Call, Model, diagram_of, service_count }
+import ./model { Model, SmallCall, diagram_of, service_count }
 
-test "it knows the group that each call would be inside" (calls: List<Call>) {
+test "it knows the group that each call would be inside" (calls: List<SmallCall>) {
   var paths = Paths(service_count)
   for at, call in calls {
     group = Model(diagram_of(calls[..at + 1])).group(call.from)

@@ -1,4 +1,4 @@
-import ./model { Call, Small, diagram_of }
+import ./model { Small, SmallCall, diagram_of }
 import ./refusal { Problem }
 
 test "order, repeats, spacing and comments don't matter" {
@@ -90,7 +90,7 @@ test "a line is read as just the calls that it shows, or else is refused" (typed
   }
 }
 
-test "what's commented out in a common notation never adds a service or a call" (call: Call) {
+test "what's commented out in a common notation never adds a service or a call" (call: SmallCall) {
   marker = each("#", "//", "///", "/*", "--", ";", "%%", "'", "!", "<!--")
   kept = each("", "s{call.from} -> s{call.to}, ")
   rest = each("", "s{call.to}", "s{call.to} -> s{call.from}")
@@ -114,7 +114,7 @@ table Ending          | text: Str {
   paragraph_separator | "\u{2029}"
 }
 
-data WrittenLine { call: Call?, has_comment: Bool, ending: Ending }
+data WrittenLine { call: SmallCall?, has_comment: Bool, ending: Ending }
 
 test "the calls that are read are just those written, or else the text is refused" (
   lines: List<WrittenLine>,

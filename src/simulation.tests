@@ -1,6 +1,6 @@
 import graph
 import ./gossip { fresh, settled }
-import ./model { Booking, Call, Early, Model, Small, diagram_of, nearest_causes }
+import ./model { Booking, Early, Model, Small, SmallCall, diagram_of, nearest_causes }
 import ./reader
 
 fn stormy(seed: Int) -> Scenario {
@@ -58,7 +58,7 @@ fn expect_safe(truth: Diagram, found: Plan) {
 }
 
 test "losses, delays, repeats and crashes don't change the plan" (
-  calls: List<Call>,
+  calls: List<SmallCall>,
   booked: [Booking?; 3],
   seed: Int,
 ) {
@@ -70,7 +70,7 @@ test "losses, delays, repeats and crashes don't change the plan" (
 }
 
 test "exactly what depends on a silent agent is incomplete" (
-  calls: List<Call>,
+  calls: List<SmallCall>,
   quiet: Small,
   also_quiet: [Small?; 3],
   seed: Int,
@@ -93,7 +93,7 @@ test "exactly what depends on a silent agent is incomplete" (
 }
 
 test "an agent that dies partway is named as the cause of all that's incomplete" (
-  calls: List<Call>,
+  calls: List<SmallCall>,
   victim: Small,
   stop_at: Early,
   seed: Int,
@@ -109,7 +109,7 @@ test "an agent that dies partway is named as the cause of all that's incomplete"
 }
 
 test "when several die partway, a group names the nearest, and only their dependents wait" (
-  calls: List<Call>,
+  calls: List<SmallCall>,
   deaths: [(Small, Early); 3],
   seed: Int,
 ) {
@@ -196,7 +196,7 @@ fn progress(agent: Agent, group: [Service]) -> Int {
 }
 
 test "a dead agent is unanswered just if it reported no wave, or a live one still needs it" (
-  calls: List<Call>,
+  calls: List<SmallCall>,
   booked: [Booking?; 3],
   deaths: [Death?; 7],
   seed: Int,
@@ -222,7 +222,7 @@ test "a dead agent is unanswered just if it reported no wave, or a live one stil
 
 // With no faults, an agent's neighbors get its wave in the same tick as the collector does.
 test "agents that die once they've reported and passed on their waves change nothing" (
-  calls: List<Call>,
+  calls: List<SmallCall>,
   booked: [Booking?; 3],
   deaths: [Death?; 7],
 ) {
@@ -235,7 +235,7 @@ test "agents that die once they've reported and passed on their waves change not
 type Tenths = Int where 0 <= it <= 10
 
 test "a plan is safe whatever the faults, and however soon the collector gives up" (
-  calls: List<Call>,
+  calls: List<SmallCall>,
   seed: Int,
   loss: Tenths,
   crashes: Tenths,
@@ -275,7 +275,11 @@ test "a larger bank gets the same plan through a storm" {
 }
 
 test "a run that's cut short blames only the agents that a group depends on" {
-  truth = diagram_of([Call { from: 5, to: 2 }, Call { from: 3, to: 0 }, Call { from: 2, to: 0 }])
+  truth = diagram_of([
+    SmallCall { from: 5, to: 2 },
+    SmallCall { from: 3, to: 0 },
+    SmallCall { from: 2, to: 0 },
+  ])
   faults = Faults { repeats: 30.0, max_delay: 4 }
   expect_safe(truth, run(truth, Scenario { seed: 1, faults, crashes: 100.0, patience: 11 }).plan)
 }

@@ -2,7 +2,7 @@
 import server/scenarios { run_command }
 import /test/reference { Bank }
 import ../main { refusal, with_tool }
-import ../model { Booking, Call, Small }
+import ../model { Booking, Small, SmallCall }
 import ./bank { bank_plan_from, plan_without_fraud }
 import ./generated { ShortWait, filled, small_bank, stop_option }
 
@@ -224,7 +224,7 @@ test "a booking that would split a group, or come too soon, is refused" with sce
 }
 
 test "whatever the faults, a plan shows each booking once: in its wave, or as not confirmed" (
-  calls: [Call?; 8],
+  calls: [SmallCall?; 8],
   first: Booking,
   others: [Booking?; 2],
   death: (Small, ShortWait)?,

@@ -2,7 +2,7 @@
 import server/scenarios { run_command, write_file }
 import /test/reference { Bank }
 import ../main { refusal, with_tool }
-import ../model { Call, Small }
+import ../model { Small, SmallCall }
 import ../network { Faults }
 import ../printout
 import ../reader
@@ -108,7 +108,7 @@ test "when live agents are called unanswered, it says that they may only be slow
 }
 
 test "the hint is on standard error just when the plan has an unanswered agent" (
-  calls: List<Call>,
+  calls: List<SmallCall>,
   death: (Small, ShortWait)?,
   patience: ShortWait,
   seed: u16,

@@ -1,6 +1,6 @@
 // Helpers for the tests that run the command on generated diagrams.
 import /test/reference { Bank }
-import ../model { Booking, Call, Small }
+import ../model { Booking, Small, SmallCall }
 
 pub type Few = Int where 0 <= it <= 3
 pub type ShortWait = Int where 1 <= it <= 30
@@ -10,8 +10,8 @@ const awkward_names: List<Text> = ["s2", "é", "s10", "S2", "s", "a-b+", "Wave"]
 
 // Each of `bridged` is one more call, which is bridged unless it's from a service to itself.
 pub fn small_bank(
-  calls: [Call],
-  bridged: [Call] = [],
+  calls: [SmallCall],
+  bridged: [SmallCall] = [],
   silent: [Small] = [],
   bookings: [Booking] = [],
   max_group: Int? = none,

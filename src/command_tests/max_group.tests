@@ -2,7 +2,7 @@
 import server/scenarios { CommandResult, run_command }
 import /test/reference { Bank }
 import ../main { with_tool }
-import ../model { Booking, Call, Small }
+import ../model { Booking, Small, SmallCall }
 import ./bank { bank_file, bank_plan, bank_plan_from }
 import ./generated { Few, ShortWait, filled, small_bank }
 
@@ -129,8 +129,8 @@ test "only a bridge with both ends in a group that's too large is to be kept" wi
 }
 
 test "with just the bridges that a plan advises, its finished groups are small enough" (
-  calls: [Call; 14],
-  bridged: [Call; 5],
+  calls: [SmallCall; 14],
+  bridged: [SmallCall; 5],
   quiet: Small?,
   booking: Booking?,
   max_others: Few,
@@ -228,7 +228,7 @@ test "a finished group gets suggestions even with no wave, and no other does" wi
 }
 
 test "with no bridges, --max-group only adds lines, even to a plan that's cut short" (
-  calls: List<Call>,
+  calls: List<SmallCall>,
   max_others: Few,
   patience: ShortWait,
   seed: u16,

@@ -3,7 +3,7 @@ import random
 import server/scenarios { run_command }
 import /test/reference { Bank }
 import ../main { with_tool }
-import ../model { Booking, Call, Small }
+import ../model { Booking, Small, SmallCall }
 import ./generated { Few, filled, small_bank }
 
 // Past 64 services, a set of labels takes several words.
@@ -20,8 +20,8 @@ fn expect_reference_output(tried: Bank, seed: u16) {
 }
 
 test "all that's printed for a small diagram matches the reference" (
-  calls: List<Call>,
-  bridged: [Call?; 5],
+  calls: List<SmallCall>,
+  bridged: [SmallCall?; 5],
   quiet: [Small?; 3],
   max_others: Few?,
   seed: u16,
@@ -53,8 +53,8 @@ test "all that's printed for a larger diagram matches the reference" (
 }
 
 test "a plan or a refusal with bookings matches the reference" (
-  calls: List<Call>,
-  bridged: Call?,
+  calls: List<SmallCall>,
+  bridged: SmallCall?,
   first: Booking,
   others: [Booking?; 2],
   quiet: [Small?; 2],
