@@ -1,7 +1,7 @@
 // Works out what a plan says besides its groups and waves: when each bridge is needed, which groups
 // are too large, and what would break those up.
 import ./bridges { Bridge, assess }
-import ./diagram { Service }
+import ./diagram { Call }
 import ./plan { GroupLimit, Plan }
 import ./suggestions { for_group }
 
@@ -12,10 +12,10 @@ pub data Advice {
   suggestions: List<Suggestion>,  // In order of group, caller and callee.
 }
 
-pub data Suggestion { call: (Service, Service), group_at: Size }
+pub data Suggestion { call: Call, group_at: Size }
 
 // `bridged` are the calls that the plan was made without.
-pub fn Advice.new(found: Plan, bridged: [(Service, Service)], max_group: GroupLimit?) -> Advice {
+pub fn Advice.new(found: Plan, bridged: [Call], max_group: GroupLimit?) -> Advice {
   var too_large = Set<Size>(), suggestions = List<Suggestion>()
   for group_at, group in found.groups {
     if max_group is some(limit) and group.is_too_large(limit) {

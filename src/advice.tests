@@ -9,7 +9,7 @@ test "each group over the limit is too large, and just the finished ones get sug
   expect Advice(found, [], max_group: 1) == Advice {
     bridges: [],
     too_large: Set.of([Size(1), 2]),
-    suggestions: [Suggestion { call: (4, 3), group_at: 2 }],
+    suggestions: [Suggestion { call: Call(4, 3), group_at: 2 }],
   }
 
   nothing = Advice { bridges: [], too_large: Set(), suggestions: [] }

@@ -274,24 +274,24 @@ fn Answers.group(self, members: [Service]) -> Group {
   }
 }
 
-fn Answers.reported_calls(self) -> List<(Service, Service)> {
-  claim every call: (Service, Service) {
+fn Answers.reported_calls(self) -> List<Call> {
+  claim every call: Call {
     result.has(call)
-      == (call.0 < @reports.size
-        and @reports[call.0] is some(report)
-        and report.links.callees.has(call.1))
+      == (call.caller < @reports.size
+        and @reports[call.caller] is some(report)
+        and report.links.callees.has(call.callee))
   }
 
-  var found = List<(Service, Service)>()
+  var found = List<Call>()
   for caller, report in @reports {
     snapshot = report else continue
-    found.extend(snapshot.links.callees.list().map(callee => (Service(caller), callee)))
+    found.extend(snapshot.links.callees.list().map(callee => Call(caller, callee)))
   }
 
   found
 }
 
-fn Answers.calls_among(self, members: [Service]) -> List<(Service, Service)> {
+fn Answers.calls_among(self, members: [Service]) -> List<Call> {
   claim every truth: Diagram {
     if are_true(@reports, truth) and is_ascending_below(members, @reports.size) {
       are_calls_among(truth, members, result)
@@ -299,10 +299,10 @@ fn Answers.calls_among(self, members: [Service]) -> List<(Service, Service)> {
   }
 
   inside = BitSet.of(members)
-  var found = List<(Service, Service)>()
+  var found = List<Call>()
   for at, caller in members {
     invariant every call in found {
-      call.0 != call.1 and members[..at].has(call.0) and members.has(call.1)
+      call.caller != call.callee and members[..at].has(call.caller) and members.has(call.callee)
     }
 
     invariant if is_ascending_below(members, @reports.size) {
@@ -313,22 +313,23 @@ fn Answers.calls_among(self, members: [Service]) -> List<(Service, Service)> {
 
     invariant every truth: Diagram {
       if are_true(@reports, truth) {
-        (every call in found { calls(truth, call.0, call.1) }) and every earlier in 0..at {
-          every callee in members {
-            if members[earlier] != callee and calls(truth, members[earlier], callee) {
-              found.has((members[earlier], callee))
+        (every call in found { calls(truth, call.caller, call.callee) })
+          and every earlier in 0..at {
+            every callee in members {
+              if members[earlier] != callee and calls(truth, members[earlier], callee) {
+                found.has(Call(members[earlier], callee))
+              }
             }
           }
-        }
       }
     }
 
     var callees = copy @report(caller).links.callees
     callees.retain_all(inside)
     callees.remove(caller)
-    own = callees.list().map(callee => (caller, callee))
+    own = callees.list().map(callee => Call(caller, callee))
     prove every callee in members {
-      if callees.has(callee) { own.has((caller, callee)) }
+      if callees.has(callee) { own.has(Call(caller, callee)) }
     }
 
     found.extend(own)

@@ -1,6 +1,6 @@
 // Finds a booking that can't be kept. An agent only takes its booking as the earliest that it may
 // move, so a plan can't be shown until it has passed this check.
-import ./diagram { BookedWave, Bookings, Diagram, Service }
+import ./diagram { BookedWave, Bookings, Call, Diagram, Service }
 import ./plan { Plan }
 import ./truth {
   are_together, calls, can_move_by, is_workable, reaches, workable_wave_is_late_enough,
@@ -14,7 +14,7 @@ pub data Clash { service: Service, booked: BookedWave, earliest: Earliest }
 pub data Earliest { wave: Int, set_by: Service? }
 
 // A call, and the fewest waves that its caller moves after its callee.
-data Wait { caller: Service, callee: Service, gap: Int }
+data Wait { call: Call, gap: Int }
 
 // Whether the plan lists no booked service in any wave but its booked one.
 pub spec fn are_kept(found: Plan, bookings: Bookings) -> Bool {
@@ -126,9 +126,9 @@ fn delay_callers(edit earliest: List<Earliest>, all_waits: [Wait]) -> Bool {
 
   var has_delayed = false
   for wait in all_waits {
-    callee = earliest[wait.callee]
-    if earliest[wait.caller].wave < callee.wave + wait.gap {
-      earliest[wait.caller] = Earliest { ..callee, wave: callee.wave + wait.gap }
+    callee = earliest[wait.call.callee]
+    if earliest[wait.call.caller].wave < callee.wave + wait.gap {
+      earliest[wait.call.caller] = Earliest { ..callee, wave: callee.wave + wait.gap }
       has_delayed = true
     }
   }
@@ -144,9 +144,9 @@ fn waits(found: Plan) -> List<Wait> {
   }
 
   places = found.group_positions()
-  found.reported_calls.map(((caller, callee)) => {
-    gap = if are_apart(found, places.get(caller), places.get(callee)) { 1 } else { 0 }
-    Wait { caller, callee, gap }
+  found.reported_calls.map(call => {
+    gap = if are_apart(found, places.get(call.caller), places.get(call.callee)) { 1 } else { 0 }
+    Wait { call, gap }
   })
 }
 

@@ -1,9 +1,9 @@
 // Says when each bridge is needed: from when its caller moves until its callee has.
-import ./diagram { Diagram, Service }
+import ./diagram { Call, Diagram }
 import ./plan { GroupLimit, Plan }
 import ./truth { is_wave, leads_down }
 
-pub data Bridge { caller: Service, callee: Service, need: Need }
+pub data Bridge { call: Call, need: Need }
 
 pub type Need =
   | not_needed
@@ -14,16 +14,16 @@ pub type Need =
 // The waves are the diagram's own, so they don't depend on how a run went.
 pub spec fn Bridge.has_true_waves(self, truth: Diagram) -> Bool {
   if @need is :needed(from, to) {
-    from <= to and is_wave(truth, @caller, from) and is_wave(truth, @callee, to)
+    from <= to and is_wave(truth, @call.caller, from) and is_wave(truth, @call.callee, to)
   }
 }
 
 // Whether the plan moves the caller only with its callee, or in a later wave.
 pub spec fn Bridge.is_safe_to_skip(self, found: Plan) -> Bool {
   every group in found.groups {
-    if group.has(@caller) and not group.has(@callee) and group.wave is some(wave) {
+    if group.has(@call.caller) and not group.has(@call.callee) and group.wave is some(wave) {
       any other in found.groups {
-        other.has(@callee) and other.wave is some(before) and before < wave
+        other.has(@call.callee) and other.wave is some(before) and before < wave
       }
     }
   }
@@ -32,23 +32,22 @@ pub spec fn Bridge.is_safe_to_skip(self, found: Plan) -> Bool {
 // Whether making this an ordinary call again would join no groups, and add no call to one that's
 // too large.
 pub spec fn Bridge.is_safe_to_drop(self, truth: Diagram, found: Plan, limit: GroupLimit) -> Bool {
-  leads_down(truth, @caller, @callee) and every group in found.groups {
-    if group.has(@caller) and group.has(@callee) { group.members.size <= limit }
+  leads_down(truth, @call.caller, @call.callee) and every group in found.groups {
+    if group.has(@call.caller) and group.has(@call.callee) { group.members.size <= limit }
   }
 }
 
 pub proof fn faults_never_change_a_need(truth: Diagram, bridge: Bridge, other: Bridge) {
   require bridge.has_true_waves(truth), other.has_true_waves(truth)
-  require bridge.caller == other.caller, bridge.callee == other.callee
+  require bridge.call == other.call
   claim if bridge.need is :needed(_, _) and other.need is :needed(_, _) {
     bridge.need == other.need
   }
 }
 
 // `calls` are the bridged calls, which the plan was made without.
-pub fn assess(found: Plan, calls: [(Service, Service)], max_group: GroupLimit?) -> List<Bridge> {
-  claim result.size == calls.size
-    and every at, bridge in result { (bridge.caller, bridge.callee) == calls[at] }
+pub fn assess(found: Plan, calls: [Call], max_group: GroupLimit?) -> List<Bridge> {
+  claim result.size == calls.size and every at, bridge in result { bridge.call == calls[at] }
   claim every truth: Diagram {
     if found.is_true(truth) {
       every bridge in result { bridge.has_true_waves(truth) }
@@ -74,8 +73,8 @@ pub fn assess(found: Plan, calls: [(Service, Service)], max_group: GroupLimit?) 
   }
 
   places = found.group_positions()
-  calls.map(((caller, callee)) => {
-    Bridge { caller, callee, need: need(found, places.get(caller), places.get(callee), max_group) }
+  calls.map(call => {
+    Bridge { call, need: need(found, places.get(call.caller), places.get(call.callee), max_group) }
   })
 }
 

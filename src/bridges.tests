@@ -1,3 +1,4 @@
+import ./diagram { Service }
 import ./plan { group_of }
 
 fn need_of(caller: Service, callee: Service, max_group: GroupLimit? = none) -> Need {
@@ -12,7 +13,7 @@ fn need_of(caller: Service, callee: Service, max_group: GroupLimit? = none) -> N
     unanswered: [7, 8],
   }
 
-  assess(found, [(caller, callee)], max_group)[0].need
+  assess(found, [Call(caller, callee)], max_group)[0].need
 }
 
 expect need_of(0, 1) == :not_needed

@@ -7,6 +7,12 @@ import ./names { Name, position }
 // A service's number, which is its position in the sorted names. Agents use it as their label.
 pub type Service = Size
 
+pub data Call { caller: Service, callee: Service }
+
+Call is Ordered  // By caller, and then by callee.
+
+pub fn Call.new(caller: Service, callee: Service) -> Call { Call { caller, callee } }
+
 pub type BookedWave = Int where 1 <= it <= 100_000, "expected a wave from 1 to 100,000"
 pub type Bookings = Map<Service, BookedWave>
 
@@ -16,7 +22,7 @@ pub type Diagram {
   // bridged calls, so those join no groups and hold up no waves.
   pub readonly callees: List<List<Service>>,
   pub readonly callers: List<List<Service>>,
-  pub readonly bridges: List<(Service, Service)> = [],  // In order of caller, and then of callee.
+  pub readonly bridges: List<Call> = [],  // In order of caller, and then of callee.
   pub readonly bookings: Bookings = Map(),
 }
   claim @callees.size == @names.size and @callers.size == @names.size
@@ -31,18 +37,18 @@ pub spec fn are_mirrored(lists: [List<Service>], others: [List<Service>]) -> Boo
   }
 }
 
-// `names` are sorted, `calls` are pairs of a caller and a callee, and `bridges` are some of those.
+// `names` are sorted, and `bridges` are some of the calls.
 pub fn Diagram.of(
   take names: List<Name>,
-  take calls: List<(Service, Service)>,
-  take bridges: List<(Service, Service)> = [],
+  take calls: List<Call>,
+  take bridges: List<Call> = [],
 ) -> Diagram {
   claim result.names == old names
-  claim every call: (Service, Service) { result.bridges.has(call) == (old bridges).has(call) }
+  claim every call: Call { result.bridges.has(call) == (old bridges).has(call) }
   claim every caller, listed in result.callees {
     every callee: Service {
       listed.has(callee)
-        == ((old calls).has((caller, callee)) and not (old bridges).has((caller, callee)))
+        == ((old calls).has(Call(caller, callee)) and not (old bridges).has(Call(caller, callee)))
     }
   }
 
@@ -58,13 +64,13 @@ pub fn Diagram.of(
   prove every call in old calls { calls.has(call) or (old bridges).has(call) }
   var callees = List.filled(names.size, List<Service>())
   var callers = List.filled(names.size, List<Service>())
-  for at, (caller, callee) in calls {
+  for at, call in calls {
     invariant every from, listed in callees {
-      every to: Service { listed.has(to) == calls[..at].has((from, to)) }
+      every to: Service { listed.has(to) == calls[..at].has(Call(from, to)) }
     }
 
-    callees[caller].push(callee)
-    callers[callee].push(caller)
+    callees[call.caller].push(call.callee)
+    callers[call.callee].push(call.caller)
   }
 
   Diagram { names, callees, callers, bridges }

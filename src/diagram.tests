@@ -19,7 +19,7 @@ test "a bridge may come anywhere, and a repeat counts once" {
     names: ["a", "b", "c"],
     callees: [[2], [], []],
     callers: [[], [], [0]],
-    bridges: [(0, 1), (1, 0)],
+    bridges: [Call(0, 1), Call(1, 0)],
   }
 }
 
@@ -49,6 +49,6 @@ test "a bridge takes out just its own call, or else the first bad one is refused
     panic("it wasn't refused")
   }
 
-  pairs = Set.of(bridges.map(call => call.pair()))
-  expect parse(text) == Diagram { ..expected, bridges: pairs.keys().sorted() }
+  distinct = Set.of(bridges.map(call => call.to_call()))
+  expect parse(text) == Diagram { ..expected, bridges: distinct.keys().sorted() }
 }

@@ -1,6 +1,6 @@
 // A slow and obvious reading of the spec, which sees every call and shares no logic with the
 // agents.
-import ./diagram { Bookings, Diagram }
+import ./diagram { Bookings, Call, Diagram }
 import ./names { Name }
 
 // Few enough services that generated calls often form cycles.
@@ -8,7 +8,7 @@ pub const service_count = 7
 pub type Small = Int where 0 <= it < service_count
 pub data SmallCall { from: Small, to: Small }
 
-pub fn SmallCall.pair(self) -> (Size, Size) { (@from, @to) }
+pub fn SmallCall.to_call(self) -> Call { Call(@from, @to) }
 
 // Waves that are near enough to each other that bookings often tie or clash.
 pub type NearWave = Int where 1 <= it <= 9
@@ -19,7 +19,7 @@ pub type Early = Int where 0 <= it <= 60
 
 pub fn diagram_of(calls: [SmallCall], booked: [Booking?] = []) -> Diagram {
   names: List<Name> = List.filled_by(service_count, service => "s{service}")
-  var truth = Diagram.of(names, calls.map(call => call.pair()))
+  var truth = Diagram.of(names, calls.map(call => call.to_call()))
   for slot in booked {
     if slot is some(booking) { truth.book(booking.service, booking.wave) }
   }
@@ -86,11 +86,11 @@ pub fn nearest_causes(
   silent: [Size],
   is_finished: Bool,
 ) -> List<Size> {
-  var downward = List<(Size, Size)>(), upward = List<(Size, Size)>()
+  var downward = List<Call>(), upward = List<Call>()
   for from, callees in truth.callees {
     for to in callees {
-      if not silent.has(from) { downward.push((from, to)) }
-      if not silent.has(to) { upward.push((from, to)) }
+      if not silent.has(from) { downward.push(Call(from, to)) }
+      if not silent.has(to) { upward.push(Call(from, to)) }
     }
   }
 

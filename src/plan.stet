@@ -1,6 +1,6 @@
 // Turns the agents' reports into groups and waves, and marks what the reports don't settle.
 import bitset { BitSet }
-import ./diagram { Diagram, Service }
+import ./diagram { Call, Diagram, Service }
 import ./knowledge { Knowledge }
 import ./node { Snapshot }
 import ./truth {
@@ -13,16 +13,16 @@ part answers, proofs/plan
 pub data Plan {
   groups: List<Group>,  // In order of their waves, with those that have none last.
   unanswered: List<Service>,
-  reported_calls: List<(Service, Service)> = [],  // Those whose callers answered.
+  reported_calls: List<Call> = [],  // Those whose callers answered.
 }
 
 pub data Group {
   members: List<Service>,
   is_finished: Bool,  // If it isn't, these belong together, but there may be more.
   wave: Int?,
-  cycle: List<Service>?,  // Each calls the next, and the last calls the first.
-  waiting_for: List<Service>,  // The unanswered agents that its members or its wave depend on.
-  inner_calls: List<(Service, Service)> = [],  // Between different members, by caller and callee.
+  cycle: List<Service>?,         // Each calls the next, and the last calls the first.
+  waiting_for: List<Service>,    // The unanswered agents that its members or its wave depend on.
+  inner_calls: List<Call> = [],  // Between different members, by caller and callee.
 }
 
 // The most services that can move together.
@@ -81,8 +81,9 @@ pub spec fn Plan.places_all(self, service_count: Int) -> Bool {
 
 pub spec fn Plan.has_true_calls(self, truth: Diagram) -> Bool {
   opaque
-  every call: (Service, Service) {
-    @reported_calls.has(call) == (calls(truth, call.0, call.1) and not @unanswered.has(call.0))
+  every call: Call {
+    @reported_calls.has(call)
+      == (calls(truth, call.caller, call.callee) and not @unanswered.has(call.caller))
   }
 }
 
@@ -131,21 +132,17 @@ pub spec fn Group.is_true(self, truth: Diagram) -> Bool {
 }
 
 // Whether the list has just the calls between different members, in order and without repeats.
-pub spec fn are_calls_among(
-  truth: Diagram,
-  members: [Service],
-  listed: [(Service, Service)],
-) -> Bool {
+pub spec fn are_calls_among(truth: Diagram, members: [Service], listed: [Call]) -> Bool {
   opaque
   (every call in listed {
-    call.0 != call.1
-      and members.has(call.0)
-      and members.has(call.1)
-      and calls(truth, call.0, call.1)
+    call.caller != call.callee
+      and members.has(call.caller)
+      and members.has(call.callee)
+      and calls(truth, call.caller, call.callee)
   })
     and (every caller in members {
       every callee in members {
-        if caller != callee and calls(truth, caller, callee) { listed.has((caller, callee)) }
+        if caller != callee and calls(truth, caller, callee) { listed.has(Call(caller, callee)) }
       }
     })
     and every at, call in listed {

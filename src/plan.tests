@@ -19,7 +19,7 @@ pub fn group_of(
   take waiting_for: List<Service> = [],
 ) -> Group {
   cycle: List<Service>? = if members.size == 2 { members } else { none }
-  inner_calls: List<(Service, Service)> = if members is [a, b] { [(a, b), (b, a)] } else { [] }
+  inner_calls: List<Call> = if members is [a, b] { [Call(a, b), Call(b, a)] } else { [] }
   Group { members, is_finished, wave, cycle, waiting_for, inner_calls }
 }
 
@@ -42,7 +42,7 @@ test "a silent agent holds up its callers' waves, and nothing else" {
   expect plan == Plan {
     groups: [group_of([3], wave: 1), group_of([0, 1], is_finished: true, waiting_for: [2])],
     unanswered: [2],
-    reported_calls: [(0, 1), (1, 0), (1, 2)],
+    reported_calls: [Call(0, 1), Call(1, 0), Call(1, 2)],
   }
 }
 
@@ -126,5 +126,5 @@ expect first_cycle("a -> b\nb -> c\nc -> b, d\nd -> a") == [1, 2]
 test "a group's inner calls are the unbridged ones between different members" {
   plan = Plan(reports_of("c -> b, a, d\nb -> b, c\na -> b, c\ne -> a\na ~> c"))
   expect plan.groups.map(group => group.inner_calls.size) == [0, 4, 0]
-  expect plan.groups[1].inner_calls == [(0, 1), (1, 2), (2, 0), (2, 1)]
+  expect plan.groups[1].inner_calls == [Call(0, 1), Call(1, 2), Call(2, 0), Call(2, 1)]
 }

@@ -2,7 +2,7 @@
 import ./advice { Advice, Suggestion }
 import ./bookings { Clash }
 import ./bridges { Bridge, Need }
-import ./diagram { Bookings, Service }
+import ./diagram { Bookings, Call, Service }
 import ./plan { Group, Plan }
 import ./simulation { Outcome }
 
@@ -96,7 +96,7 @@ fn section(heading: Str, lines: [Text]) -> Text {
 }
 
 fn bridge_line(bridge: Bridge, names: [Text]) -> Text {
-  "{names[bridge.caller]} ~> {names[bridge.callee]}: {need_text(bridge.need)}"
+  "{bridge_text(bridge.call, names)}: {need_text(bridge.need)}"
 }
 
 fn need_text(need: Need) -> Text {
@@ -111,9 +111,10 @@ fn need_text(need: Need) -> Text {
 
 // It can be pasted into the diagram.
 fn suggestion_line(suggestion: Suggestion, names: [Text]) -> Text {
-  (caller, callee) = suggestion.call
-  "{names[caller]} ~> {names[callee]} # group {suggestion.group_at + 1}"
+  "{bridge_text(suggestion.call, names)} # group {suggestion.group_at + 1}"
 }
+
+fn bridge_text(call: Call, names: [Text]) -> Text { "{names[call.caller]} ~> {names[call.callee]}" }
 
 fn verdict(found: Plan, service_count: Int) -> Text {
   services = service_count.with_noun("service", "services")

@@ -1,6 +1,6 @@
 // Reads a diagram from text, or refuses it.
 import unicode
-import ./diagram { Diagram, Service }
+import ./diagram { Call, Diagram }
 import ./names { Name, parse_name, position }
 import ./refusal { Fault, Refusal }
 
@@ -56,12 +56,14 @@ fn names_in(lines: [Line]) -> List<Name> {
 }
 
 // The calls that the -> lines give, sorted.
-fn calls_in(lines: [Line], sorted_names: [Name]) -> List<(Service, Service)> {
-  var calls = List<(Service, Service)>()
+fn calls_in(lines: [Line], sorted_names: [Name]) -> List<Call> {
+  var calls = List<Call>()
   for line in lines {
     :calls(caller, callees) = line.entry else continue
+    from = position(sorted_names, caller) else panic("every caller was named")
     for callee in callees {
-      calls.push(call_between(caller, callee, sorted_names) else panic("both ends were named"))
+      to = position(sorted_names, callee) else panic("every callee was named")
+      calls.push(Call(from, to))
     }
   }
 
@@ -70,12 +72,8 @@ fn calls_in(lines: [Line], sorted_names: [Name]) -> List<(Service, Service)> {
 }
 
 // The calls that the ~> lines name. It refuses the first line that names anything else.
-fn bridges_in(
-  lines: [Line],
-  sorted_names: [Name],
-  sorted_calls: [(Service, Service)],
-) -> List<(Service, Service)> {
-  var bridges = List<(Service, Service)>()
+fn bridges_in(lines: [Line], sorted_names: [Name], sorted_calls: [Call]) -> List<Call> {
+  var bridges = List<Call>()
   for line in lines {
     match line.entry {
       :lone_service(_) | :calls(_, _) => {}
@@ -93,25 +91,18 @@ fn bridges_in(
   bridges
 }
 
-fn bridged_call(
-  caller: Name,
-  callee: Name,
-  sorted_names: [Name],
-  sorted_calls: [(Service, Service)],
-) -> (Service, Service) {
+fn bridged_call(caller: Name, callee: Name, sorted_names: [Name], sorted_calls: [Call]) -> Call {
   if callee == caller { fail Fault.bridge_to_itself(caller) }
-  if call_between(caller, callee, sorted_names) is some(call) and has_call(sorted_calls, call) {
-    return call
+  if position(sorted_names, caller) is some(from)
+      and position(sorted_names, callee) is some(to)
+      and has_call(sorted_calls, Call(from, to)) {
+    return Call(from, to)
   }
 
   fail Fault.bridge_without_call(caller, callee)
 }
 
-fn call_between(caller: Name, callee: Name, sorted_names: [Name]) -> (Service, Service)? {
-  (try position(sorted_names, caller), try position(sorted_names, callee))
-}
-
-fn has_call(sorted_calls: [(Service, Service)], call: (Service, Service)) -> Bool {
+fn has_call(sorted_calls: [Call], call: Call) -> Bool {
   sorted_calls.get(sorted_calls.partition_point(other => other < call)) == call
 }
 

@@ -196,7 +196,7 @@ test "any text is read or refused, and never panics" (text: Text) {
   _ = parse(text) catch _ { return }
 }
 
-expect parse("a -> \u{e9}\na ~> e\u{301}").bridges == [(0, 1)]
+expect parse("a -> \u{e9}\na ~> e\u{301}").bridges == [Call(0, 1)]
 
 test "a line with both arrows is refused" {
   line = each("a -> b ~> c", "a ~> b -> c", "a ~>-> b", "a -> b, c~>")

@@ -1,4 +1,5 @@
 import graph
+import ./diagram { Call }
 import ./gossip { fresh, settled }
 import ./model { Booking, Early, Model, Small, SmallCall, diagram_of, nearest_causes }
 import ./reader
@@ -257,19 +258,20 @@ test "a plan is safe whatever the faults, and however soon the collector gives u
 
 // Labels for more than 64 services take several words, and long paths take many ticks.
 test "a larger bank gets the same plan through a storm" {
-  var rng = random.new(each(0..3)), calls = List<(Service, Service)>()
+  var rng = random.new(each(0..3)), calls = List<Call>()
   for service in 0..150 {
     for _ in 0..2 {
-      calls.push((service, Service(rng.between(max(service - 20, 0), min(service + 4, 149)))))
+      calls.push(Call(service, Service(rng.between(max(service - 20, 0), min(service + 4, 149)))))
     }
   }
 
   truth = Diagram.of(List.filled_by(150, service => service.zero_pad(3)), calls)
+  pairs = calls.map(call => (call.caller, call.callee))
   outcome = run(truth, stormy(7))
   expect outcome.lost > 0 and outcome.crashes > 0
   expect outcome.plan.is_complete() and outcome.plan == run(truth, Scenario {}).plan
   expect outcome.plan.groups.map(group => group.members).sorted()
-    == graph.strongly_connected_components(List.filled_by(150, at => Service(at)), calls)
+    == graph.strongly_connected_components(List.filled_by(150, at => Service(at)), pairs)
       .map(members => members.sorted())
       .sorted()
 }

@@ -1,6 +1,6 @@
 // Suggests bridges that break up a group that's too large. They needn't be the fewest that would.
 import ./bridges { Bridge, assess }
-import ./diagram { Diagram, Service }
+import ./diagram { Call, Diagram, Service }
 import ./paths { Paths, call_makes_its_group, covered_group_fits, still_fits }
 import ./plan { Group, GroupLimit, Plan, faults_never_change_a_result, is_ascending_below }
 import ./truth {
@@ -12,7 +12,7 @@ part proofs/suggestions
 
 // The calls to bridge, in order of caller and callee. An unfinished group gets none, since members
 // that are still to be found could change them.
-pub fn for_group(group: Group, limit: GroupLimit) -> List<(Service, Service)> {
+pub fn for_group(group: Group, limit: GroupLimit) -> List<Call> {
   claim every call in result { group.inner_calls.has(call) }
 
   // Bridging them all breaks the group up, and leaving out any one doesn't.
@@ -62,20 +62,16 @@ pub fn for_group(group: Group, limit: GroupLimit) -> List<(Service, Service)> {
 }
 
 // A member's load is how many calls come to it. Calls from quiet members to busy ones come first.
-fn by_load(inner_calls: [(Service, Service)], service_count: Size) -> List<(Service, Service)> {
+fn by_load(inner_calls: [Call], service_count: Size) -> List<Call> {
   claim is_permutation(result, inner_calls)
 
   var loads = List.filled(service_count, 0)
-  for (_, callee) in inner_calls { loads[callee] += 1 }
-  inner_calls.sorted_by(((caller, callee)) => (loads[caller] - loads[callee], caller, callee))
+  for call in inner_calls { loads[call.callee] += 1 }
+  inner_calls.sorted_by(call => (loads[call.caller] - loads[call.callee], call))
 }
 
 // Keeps each call in turn, unless that would make a group too large, and returns the others.
-fn not_kept(
-  ordered: [(Service, Service)],
-  service_count: Size,
-  limit: GroupLimit,
-) -> List<(Service, Service)> {
+fn not_kept(ordered: [Call], service_count: Size, limit: GroupLimit) -> List<Call> {
   claim every call in result { ordered.has(call) }
   claim every after: Diagram, service: Service {
     if service < service_count and relies_on_kept(after, service, ordered, result) {
@@ -89,8 +85,8 @@ fn not_kept(
     }
   }
 
-  var kept = Paths(service_count), others = List<(Service, Service)>()
-  for at, (caller, callee) in ordered {
+  var kept = Paths(service_count), others = List<Call>()
+  for at, Call { caller, callee } in ordered {
     invariant kept.fits(limit)
     invariant every service in 0..service_count { kept.leads(service, service) }
     invariant every call in others {
@@ -98,7 +94,7 @@ fn not_kept(
     }
 
     invariant every earlier in 0..at {
-      others.has(ordered[earlier]) or kept.leads(ordered[earlier].0, ordered[earlier].1)
+      others.has(ordered[earlier]) or kept.leads(ordered[earlier].caller, ordered[earlier].callee)
     }
 
     // Paths are only ever added, so a call that was refused would still be refused.
@@ -122,7 +118,7 @@ fn not_kept(
         call_makes_its_group(kept, after, caller, callee, members, limit)
       }
 
-      others.push((caller, callee))
+      others.push(Call(caller, callee))
     } else {
       spec before = kept
       kept.add(caller, callee)
@@ -189,14 +185,9 @@ pub spec fn is_finished_in(truth: Diagram, group: Group) -> Bool {
 
 // Whether `after` has none of the listed calls, and no new one that's inside this group or joins
 // any.
-pub spec fn bridges_all(
-  truth: Diagram,
-  after: Diagram,
-  group: Group,
-  listed: [(Service, Service)],
-) -> Bool {
+pub spec fn bridges_all(truth: Diagram, after: Diagram, group: Group, listed: [Call]) -> Bool {
   joins_no_groups(truth, after)
-    and (every call in listed { not calls(after, call.0, call.1) })
+    and (every call in listed { not calls(after, call.caller, call.callee) })
     and every caller in group.members {
       every callee in group.members {
         if calls(after, caller, callee) { calls(truth, caller, callee) }
@@ -209,48 +200,41 @@ pub spec fn follows_advice(
   truth: Diagram,
   after: Diagram,
   bridged: [Bridge],
-  suggested: [(Service, Service)],
+  suggested: [Call],
 ) -> Bool {
-  (every call in suggested { not calls(after, call.0, call.1) })
+  (every call in suggested { not calls(after, call.caller, call.callee) })
     and every caller: Int, callee: Int {
       if calls(after, caller, callee) and not calls(truth, caller, callee) {
         any bridge in bridged {
-          bridge.caller == caller and bridge.callee == callee and bridge.need is :not_needed
+          bridge.call.caller == caller
+            and bridge.call.callee == callee
+            and bridge.need is :not_needed
         }
       }
     }
 }
 
 // Whether `after` has all these calls, apart from some of those listed.
-pub spec fn bridges_only(
-  inner_calls: [(Service, Service)],
-  after: Diagram,
-  listed: [(Service, Service)],
-) -> Bool {
-  every call in inner_calls { listed.has(call) or calls(after, call.0, call.1) }
+pub spec fn bridges_only(inner_calls: [Call], after: Diagram, listed: [Call]) -> Bool {
+  every call in inner_calls { listed.has(call) or calls(after, call.caller, call.callee) }
 }
 
 // Whether each listed call that's left unbridged is in a group that's too large.
-pub spec fn each_is_missed(after: Diagram, listed: [(Service, Service)], limit: Int) -> Bool {
+pub spec fn each_is_missed(after: Diagram, listed: [Call], limit: Int) -> Bool {
   every call in listed {
-    if calls(after, call.0, call.1) { not group_fits(after, call.0, limit) }
+    if calls(after, call.caller, call.callee) { not group_fits(after, call.caller, limit) }
   }
 }
 
 // Whether the service's group is held together only by calls that are in `ordered` and not listed.
-spec fn relies_on_kept(
-  after: Diagram,
-  service: Int,
-  ordered: [(Service, Service)],
-  listed: [(Service, Service)],
-) -> Bool {
+spec fn relies_on_kept(after: Diagram, service: Int, ordered: [Call], listed: [Call]) -> Bool {
   opaque
   every from: Service, to: Service {
     if from != to
         and calls(after, from, to)
         and are_together(after, service, from)
         and are_together(after, service, to) {
-      ordered.has((from, to)) and not listed.has((from, to))
+      ordered.has(Call(from, to)) and not listed.has(Call(from, to))
     }
   }
 }

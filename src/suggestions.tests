@@ -5,8 +5,8 @@ import ./simulation { Scenario }
 type SmallLimit = Int where 1 <= it <= 6
 
 // The size of the largest part that's left of the group, once these calls are bridged.
-fn largest_part(group: Group, all_calls: [SmallCall], bridged: [(Service, Service)]) -> Int {
-  left = Model(diagram_of(all_calls.filter(call => not bridged.has((call.from, call.to)))))
+fn largest_part(group: Group, all_calls: [SmallCall], bridged: [Call]) -> Int {
+  left = Model(diagram_of(all_calls.filter(call => not bridged.has(call.to_call()))))
   group.members.map(member => left.group(member).size).max() else panic("a group has a member")
 }
 

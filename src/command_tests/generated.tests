@@ -8,6 +8,9 @@ pub type ShortWait = Int where 1 <= it <= 30
 // They're out of order, and their byte order isn't that of a dictionary or of their numbers.
 const awkward_names: List<Text> = ["s2", "é", "s10", "S2", "s", "a-b+", "Wave"]
 
+// The reference shares no types with the program.
+fn pair(call: SmallCall) -> (Size, Size) { (call.from, call.to) }
+
 // Each of `bridged` is one more call, which is bridged unless it's from a service to itself.
 pub fn small_bank(
   calls: [SmallCall],
@@ -18,8 +21,8 @@ pub fn small_bank(
 ) -> Bank {
   Bank {
     names: awkward_names,
-    calls: (calls + bridged).map(call => call.pair()),
-    bridges: bridged.filter(call => call.from != call.to).map(call => call.pair()),
+    calls: (calls + bridged).map(pair),
+    bridges: bridged.filter(call => call.from != call.to).map(pair),
     silent: silent.map(service => Size(service)),
     max_group,
     booked: Map.of(bookings, booking => (Size(booking.service), Int(booking.wave))),

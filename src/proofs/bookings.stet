@@ -16,16 +16,17 @@ spec fn allow_for_bookings(earliest: [Earliest], bookings: Bookings) -> Bool {
 }
 
 spec fn Wait.is_met(self, earliest: [Earliest]) -> Bool {
-  @caller < earliest.size
-    and @callee < earliest.size
-    and earliest[@caller].wave >= earliest[@callee].wave + @gap
+  @call.caller < earliest.size
+    and @call.callee < earliest.size
+    and earliest[@call.caller].wave >= earliest[@call.callee].wave + @gap
 }
 
 // Whether each is a real call, and has a gap only if it leaves its group.
 spec fn are_true(all_waits: [Wait], truth: Diagram) -> Bool {
   every wait in all_waits {
-    calls(truth, wait.caller, wait.callee)
-      and (wait.gap == 0 or (wait.gap == 1 and not reaches(truth, wait.callee, wait.caller)))
+    calls(truth, wait.call.caller, wait.call.callee)
+      and (wait.gap == 0
+        or (wait.gap == 1 and not reaches(truth, wait.call.callee, wait.call.caller)))
   }
 }
 
@@ -34,9 +35,7 @@ spec fn cover_placed_callers(all_waits: [Wait], truth: Diagram, found: Plan) -> 
   every caller: Service, callee: Service {
     if is_placed(found, caller) and calls(truth, caller, callee) {
       any wait in all_waits {
-        wait.caller == caller
-          and wait.callee == callee
-          and (wait.gap == 1 or reaches(truth, callee, caller))
+        wait.call == Call(caller, callee) and (wait.gap == 1 or reaches(truth, callee, caller))
       }
     }
   }

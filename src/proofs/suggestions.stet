@@ -30,8 +30,8 @@ proof fn only_kept_calls_remain(
   truth: Diagram,
   after: Diagram,
   member: Service,
-  ordered: [(Service, Service)],
-  listed: [(Service, Service)],
+  ordered: [Call],
+  listed: [Call],
 ) {
   require is_finished_in(truth, group),
     group.members.has(member),
@@ -42,7 +42,7 @@ proof fn only_kept_calls_remain(
   stays_inside(group, truth, after, member)
   prove every from: Service, to: Service {
     if from != to and calls(after, from, to) and group.members.has(from) and group.members.has(to) {
-      group.inner_calls.has((from, to))
+      group.inner_calls.has(Call(from, to))
     }
   }
 }
