@@ -270,69 +270,34 @@ fn Answers.group(self, members: [Service]) -> Group {
     wave: if has_wave { first.wave() } else { none },
     cycle: kept_if_among(@cycle_from(members[0]), members),
     waiting_for: @waiting_for(members, is_finished),
-    inner_calls: @calls_among(members),
+    calls: @calls_from(members),
   }
 }
 
-fn Answers.reported_calls(self) -> List<Call> {
-  claim every call: Call {
-    result.has(call)
-      == (call.caller < @reports.size
-        and @reports[call.caller] is some(report)
-        and report.links.callees.has(call.callee))
-  }
-
-  var found = List<Call>()
-  for caller, report in @reports {
-    snapshot = report else continue
-    found.extend(snapshot.links.callees.list().map(callee => Call(caller, callee)))
-  }
-
-  found
-}
-
-fn Answers.calls_among(self, members: [Service]) -> List<Call> {
+fn Answers.calls_from(self, members: [Service]) -> List<Call> {
   claim every truth: Diagram {
     if are_true(@reports, truth) and is_ascending_below(members, @reports.size) {
-      are_calls_among(truth, members, result)
+      are_calls_from(truth, members, result)
     }
   }
 
-  inside = BitSet.of(members)
   var found = List<Call>()
   for at, caller in members {
-    invariant every call in found {
-      call.caller != call.callee and members[..at].has(call.caller) and members.has(call.callee)
-    }
-
+    invariant every call in found { members[..at].has(call.caller) }
     invariant if is_ascending_below(members, @reports.size) {
       every index, call in found {
         every earlier in 0..index { found[earlier] < call }
       }
     }
 
-    invariant every truth: Diagram {
+    invariant every truth: Diagram, call: Call {
       if are_true(@reports, truth) {
-        (every call in found { calls(truth, call.caller, call.callee) })
-          and every earlier in 0..at {
-            every callee in members {
-              if members[earlier] != callee and calls(truth, members[earlier], callee) {
-                found.has(Call(members[earlier], callee))
-              }
-            }
-          }
+        found.has(call)
+          == (members[..at].has(call.caller) and calls(truth, call.caller, call.callee))
       }
     }
 
-    var callees = copy @report(caller).links.callees
-    callees.retain_all(inside)
-    callees.remove(caller)
-    own = callees.list().map(callee => Call(caller, callee))
-    prove every callee in members {
-      if callees.has(callee) { own.has(Call(caller, callee)) }
-    }
-
-    found.extend(own)
+    found.extend(@report(caller).links.callees.list().map(callee => Call(caller, callee)))
   }
 
   found

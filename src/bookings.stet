@@ -144,7 +144,26 @@ fn waits(found: Plan) -> List<Wait> {
   }
 
   places = found.group_positions()
-  found.reported_calls.map(call => {
+  prove every truth: Diagram, service: Service, other: Service {
+    if is_plan_for(truth, found)
+        and is_finished(found, places.get(service))
+        and are_together(truth, service, other) {
+      places.get(other) == places.get(service)
+    }
+  }
+
+  prove every truth: Diagram, caller: Service, callee: Service {
+    if is_plan_for(truth, found) and calls(truth, caller, callee) {
+      if are_apart(found, places.get(caller), places.get(callee)) {
+        not reaches(truth, callee, caller)
+      } else {
+        reaches(truth, callee, caller) or not is_placed(found, caller)
+      }
+    }
+  }
+
+  // If several bookings set the same wave, this order decides which one a refusal names.
+  found.reported_calls().map(call => {
     gap = if are_apart(found, places.get(call.caller), places.get(call.callee)) { 1 } else { 0 }
     Wait { call, gap }
   })

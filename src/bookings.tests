@@ -24,6 +24,12 @@ test "a booking has to leave a wave for each group below it" {
   expect clash_in(chain, [(0, 7), (2, 5)]) is none
 }
 
+test "of two bookings that set the same wave, a clash names the one that's found first" {
+  // The calls are followed in order of caller, so a hears of c before b has heard of d.
+  expect clash_in("a -> b, c\nb -> d", [(0, 2), (2, 5), (3, 4)])
+    == clash(0, booked: 2, earliest: 6, set_by: 2)
+}
+
 test "a group's bookings have to agree, even if it has no wave or isn't finished" {
   text = "a -> b\nb -> a\n{each("c", "b -> c", "b -> c\nc -> a")}"
   expect clash_in(text, [(0, 5), (1, 4)], silent: [2])

@@ -13,16 +13,15 @@ part answers, proofs/plan
 pub data Plan {
   groups: List<Group>,  // In order of their waves, with those that have none last.
   unanswered: List<Service>,
-  reported_calls: List<Call> = [],  // Those whose callers answered.
 }
 
 pub data Group {
   members: List<Service>,
   is_finished: Bool,  // If it isn't, these belong together, but there may be more.
   wave: Int?,
-  cycle: List<Service>?,         // Each calls the next, and the last calls the first.
-  waiting_for: List<Service>,    // The unanswered agents that its members or its wave depend on.
-  inner_calls: List<Call> = [],  // Between different members, by caller and callee.
+  cycle: List<Service>?,       // Each calls the next, and the last calls the first.
+  waiting_for: List<Service>,  // The unanswered agents that its members or its wave depend on.
+  calls: List<Call>,           // All that its members make, to any service, by caller and callee.
 }
 
 // The most services that can move together.
@@ -79,11 +78,15 @@ pub spec fn Plan.places_all(self, service_count: Int) -> Bool {
   }
 }
 
+pub spec fn Plan.has_call(self, call: Call) -> Bool {
+  any group in @groups { group.calls.has(call) }
+}
+
+// Whether the plan has just the calls whose callers answered.
 pub spec fn Plan.has_true_calls(self, truth: Diagram) -> Bool {
   opaque
   every call: Call {
-    @reported_calls.has(call)
-      == (calls(truth, call.caller, call.callee) and not @unanswered.has(call.caller))
+    @has_call(call) == (calls(truth, call.caller, call.callee) and not @unanswered.has(call.caller))
   }
 }
 
@@ -124,27 +127,19 @@ pub spec fn Group.is_true(self, truth: Diagram) -> Bool {
     and (if @wave is some(wave) { @is_finished and is_wave(truth, @members[0], wave) })
     and (if @is_finished { @shows_its_cycle(truth) })
     and (if is_ascending_below(@members, truth.names.size) {
-      are_calls_among(truth, @members, @inner_calls)
+      are_calls_from(truth, @members, @calls)
     })
     and if @cycle is some(cycle) {
       is_cycle(truth, cycle) and every service in cycle { @has(service) }
     }
 }
 
-// Whether the list has just the calls between different members, in order and without repeats.
-pub spec fn are_calls_among(truth: Diagram, members: [Service], listed: [Call]) -> Bool {
+// Whether the list has just the calls that these services make, in order and without repeats.
+pub spec fn are_calls_from(truth: Diagram, callers: [Service], listed: [Call]) -> Bool {
   opaque
-  (every call in listed {
-    call.caller != call.callee
-      and members.has(call.caller)
-      and members.has(call.callee)
-      and calls(truth, call.caller, call.callee)
+  (every call: Call {
+    listed.has(call) == (callers.has(call.caller) and calls(truth, call.caller, call.callee))
   })
-    and (every caller in members {
-      every callee in members {
-        if caller != callee and calls(truth, caller, callee) { listed.has(Call(caller, callee)) }
-      }
-    })
     and every at, call in listed {
       every earlier in 0..at { listed[earlier] < call }
     }
@@ -213,7 +208,7 @@ pub proof fn faults_never_change_a_result(
   require is_ascending_below(group.members, truth.names.size),
     is_ascending_below(other.members, truth.names.size)
   claim if group.is_finished and other.is_finished {
-    group.members == other.members and group.inner_calls == other.inner_calls
+    group.members == other.members and group.calls == other.calls
   }
 
   claim if group.wave is some(wave) and other.wave is some(other_wave) { wave == other_wave }
@@ -224,9 +219,9 @@ pub proof fn faults_never_change_a_result(
     prove every member in group.members { other.has(member) }
     prove every member in other.members { group.has(member) }
     same_services_in_order(group.members, other.members, truth.names.size)
-    prove every call in group.inner_calls { other.inner_calls.has(call) }
-    prove every call in other.inner_calls { group.inner_calls.has(call) }
-    same_members_sorted(group.inner_calls, other.inner_calls, (a, b) => a < b)
+    prove every call in group.calls { other.calls.has(call) }
+    prove every call in other.calls { group.calls.has(call) }
+    same_members_sorted(group.calls, other.calls, (a, b) => a < b)
   }
 }
 
@@ -271,16 +266,18 @@ pub fn Plan.new(take reports: List<Frozen<Snapshot>?>) -> Plan {
   answers = Answers(reports)
   var groups = answers.groups()
   groups.sort_by(group => (group.wave is none, group.wave else 0))
-  plan = Plan {
-    groups,
-    unanswered: answers.unanswered.list(),
-    reported_calls: answers.reported_calls(),
-  }
+  plan = Plan { groups, unanswered: answers.unanswered.list() }
 
   prove every truth: Diagram {
     if are_true(answers.reports, truth) { plan.lists_callees_first(truth) }
   } by {
     callees_are_listed_first(answers, plan, truth)
+  }
+
+  prove every truth: Diagram {
+    if are_true(answers.reports, truth) { plan.has_true_calls(truth) }
+  } by {
+    groups_have_every_reported_call(plan, truth)
   }
 
   plan
@@ -313,4 +310,33 @@ pub fn Plan.group_positions(self) -> Map<Service, Size> {
   }
 
   places
+}
+
+// The calls of every agent that answered, by caller and callee.
+pub fn Plan.reported_calls(self) -> List<Call> {
+  claim every truth: Diagram, call: Call {
+    if @has_true_calls(truth) {
+      result.has(call)
+        == (calls(truth, call.caller, call.callee) and not @unanswered.has(call.caller))
+    }
+  }
+
+  var reported = @groups.flat_map(group => group.calls)
+  reported.sort()
+  reported
+}
+
+// The calls between different members, by caller and callee.
+pub fn Group.inner_calls(self) -> List<Call> {
+  claim never panics
+  claim terminates
+  claim every call: Call {
+    result.has(call)
+      == (@calls.has(call) and call.callee != call.caller and @members.has(call.callee))
+  }
+
+  claim if @calls.all_distinct(call => call) { result.all_distinct(call => call) }
+
+  inside = BitSet.of(@members)
+  @calls.filter(call => call.callee != call.caller and inside.has(call.callee))
 }

@@ -19,8 +19,13 @@ pub fn group_of(
   take waiting_for: List<Service> = [],
 ) -> Group {
   cycle: List<Service>? = if members.size == 2 { members } else { none }
-  inner_calls: List<Call> = if members is [a, b] { [Call(a, b), Call(b, a)] } else { [] }
-  Group { members, is_finished, wave, cycle, waiting_for, inner_calls }
+  calls: List<Call> = if members is [a, b] { [Call(a, b), Call(b, a)] } else { [] }
+  Group { members, is_finished, wave, cycle, waiting_for, calls }
+}
+
+// The plan's groups with only their inner calls, to compare with those from `group_of`.
+fn Plan.outline(self) -> List<Group> {
+  @groups.map(group => Group { ..group, calls: group.inner_calls() })
 }
 
 expect Plan([]).is_complete()
@@ -28,7 +33,7 @@ expect Plan([]).is_complete()
 test "groups come in order of their waves, and then of their names" {
   plan = Plan(reports_of("a -> b\nb -> c\nc -> b, e\nd"))
   expect plan.is_complete()
-  expect plan.groups == [
+  expect plan.outline() == [
     group_of([3], wave: 1),
     group_of([4], wave: 1),
     group_of([1, 2], wave: 2),
@@ -39,15 +44,13 @@ test "groups come in order of their waves, and then of their names" {
 test "a silent agent holds up its callers' waves, and nothing else" {
   plan = Plan(reports_of("a -> b\nb -> a, c\nc -> d", silent: [2]))
   expect not plan.is_complete()
-  expect plan == Plan {
-    groups: [group_of([3], wave: 1), group_of([0, 1], is_finished: true, waiting_for: [2])],
-    unanswered: [2],
-    reported_calls: [Call(0, 1), Call(1, 0), Call(1, 2)],
-  }
+  expect plan.outline()
+    == [group_of([3], wave: 1), group_of([0, 1], is_finished: true, waiting_for: [2])]
+  expect plan.unanswered == [2] and plan.reported_calls() == [Call(0, 1), Call(1, 0), Call(1, 2)]
 }
 
 test "a group with a silent member isn't finished" {
-  expect Plan(reports_of("a -> b\nb -> a, c\nc -> a", silent: [2])).groups
+  expect Plan(reports_of("a -> b\nb -> a, c\nc -> a", silent: [2])).outline()
     == [group_of([0, 1], is_finished: false, waiting_for: [2])]
 }
 
@@ -58,7 +61,7 @@ test "a plan with an unanswered agent isn't complete, even if nothing calls it" 
 test "an agent that passed on its wave but never reported still holds up its callers" {
   var reports = reports_of("a -> b\nb -> c\nc -> b")
   reports[1] = none
-  expect Plan(reports).groups == [
+  expect Plan(reports).outline() == [
     group_of([0], is_finished: true, waiting_for: [1]),
     group_of([2], is_finished: false, waiting_for: [1]),
   ]
@@ -68,7 +71,7 @@ test "a member whose report is out of date leaves its group unfinished" {
   text = "a -> b\nb -> a"
   var reports = reports_of(text)
   reports[1] = report_of(fresh(reader.parse(text), 1))
-  expect Plan(reports).groups == [
+  expect Plan(reports).outline() == [
     group_of([0], is_finished: false, waiting_for: []),
     group_of([1], is_finished: false, waiting_for: []),
   ]
@@ -78,20 +81,20 @@ test "a group that only needs more time doesn't blame a silent caller" {
   text = "a -> b\nb -> c"
   var reports = reports_of(text, silent: [0])
   reports[1] = report_of(fresh(reader.parse(text), 1))
-  expect Plan(reports).groups
+  expect Plan(reports).outline()
     == [group_of([2], wave: 1), group_of([1], is_finished: false, waiting_for: [])]
 }
 
 test "a group that two silent agents may join waits for both, but not for one behind them" {
   report = report_of(fresh(reader.parse("a -> b\nb -> c\nc -> d"), 1))
-  expect Plan([none, report, none, none]).groups
+  expect Plan([none, report, none, none]).outline()
     == [group_of([1], is_finished: false, waiting_for: [0, 2])]
 }
 
 test "a silent caller isn't a cause once everything that the group reaches has been heard" {
   var reports = reports_of("a -> b\nb -> c\nc -> b", silent: [0])
   reports[2] = none
-  expect Plan(reports).groups == [group_of([1], is_finished: false, waiting_for: [2])]
+  expect Plan(reports).outline() == [group_of([1], is_finished: false, waiting_for: [2])]
 }
 
 test "one part of an unfinished group doesn't show another part's cycle" {
@@ -107,7 +110,7 @@ test "one part of an unfinished group doesn't show another part's cycle" {
   var reports = reports_of(text)
   reports[2] = none
   reports[3] = report_of(d)
-  expect Plan(reports).groups == [
+  expect Plan(reports).outline() == [
     group_of([0, 1], is_finished: false, waiting_for: [2]),
     group_of([3], is_finished: false, waiting_for: [2]),
   ]
@@ -125,6 +128,11 @@ expect first_cycle("a -> b\nb -> c\nc -> b, d\nd -> a") == [1, 2]
 
 test "a group's inner calls are the unbridged ones between different members" {
   plan = Plan(reports_of("c -> b, a, d\nb -> b, c\na -> b, c\ne -> a\na ~> c"))
-  expect plan.groups.map(group => group.inner_calls.size) == [0, 4, 0]
-  expect plan.groups[1].inner_calls == [Call(0, 1), Call(1, 2), Call(2, 0), Call(2, 1)]
+  expect plan.groups.map(group => group.inner_calls().size) == [0, 4, 0]
+  expect plan.groups[1].inner_calls() == [Call(0, 1), Call(1, 2), Call(2, 0), Call(2, 1)]
+}
+
+test "the reported calls are in order of caller, whatever the order of their groups" {
+  expect Plan(reports_of("a -> a, b\nb -> c")).reported_calls()
+    == [Call(0, 0), Call(0, 1), Call(1, 2)]
 }

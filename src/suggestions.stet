@@ -13,7 +13,7 @@ part proofs/suggestions
 // The calls to bridge, in order of caller and callee. An unfinished group gets none, since members
 // that are still to be found could change them.
 pub fn for_group(group: Group, limit: GroupLimit) -> List<Call> {
-  claim every call in result { group.inner_calls.has(call) }
+  claim every call in result { group.inner_calls().has(call) }
 
   // Bridging them all breaks the group up, and leaving out any one doesn't.
   claim every truth: Diagram, after: Diagram {
@@ -25,7 +25,7 @@ pub fn for_group(group: Group, limit: GroupLimit) -> List<Call> {
   }
 
   claim every truth: Diagram, after: Diagram {
-    if is_finished_in(truth, group) and bridges_only(group.inner_calls, after, result) {
+    if is_finished_in(truth, group) and bridges_only(group.inner_calls(), after, result) {
       each_is_missed(after, result, limit)
     }
   }
@@ -33,7 +33,7 @@ pub fn for_group(group: Group, limit: GroupLimit) -> List<Call> {
   if not group.is_finished or not group.is_too_large(limit) { return [] }
 
   service_count = group.members[group.members.size - 1] + 1
-  ordered = by_load(group.inner_calls, service_count)
+  ordered = by_load(group.inner_calls(), service_count)
   var suggested = not_kept(ordered, service_count, limit)
   spec found = suggested
   suggested.sort()
@@ -41,11 +41,11 @@ pub fn for_group(group: Group, limit: GroupLimit) -> List<Call> {
   prove every truth: Diagram {
     if is_finished_in(truth, group) { ordered.all_distinct(call => call) }
   } by {
-    prove if is_finished_in(truth, group) { group.inner_calls.all_distinct(call => call) }
+    prove if is_finished_in(truth, group) { group.calls.all_distinct(call => call) }
   }
 
   prove every after: Diagram {
-    if bridges_only(group.inner_calls, after, suggested) { bridges_only(ordered, after, found) }
+    if bridges_only(group.inner_calls(), after, suggested) { bridges_only(ordered, after, found) }
   }
 
   prove every truth: Diagram, after: Diagram, member: Service {

@@ -76,3 +76,15 @@ proof fn callees_are_listed_first(answers: Answers, plan: Plan, truth: Diagram) 
     }
   }
 }
+
+// Each group has its members' calls, and the members are just the services that answered.
+proof fn groups_have_every_reported_call(plan: Plan, truth: Diagram) {
+  require plan.is_true(truth), plan.lists_each_once(truth.names.size)
+  claim plan.has_true_calls(truth)
+
+  prove every group in plan.groups {
+    every call: Call {
+      group.calls.has(call) == (group.has(call.caller) and calls(truth, call.caller, call.callee))
+    }
+  }
+}

@@ -36,13 +36,13 @@ proof fn only_kept_calls_remain(
   require is_finished_in(truth, group),
     group.members.has(member),
     bridges_all(truth, after, group, listed)
-  require is_permutation(ordered, group.inner_calls)
+  require is_permutation(ordered, group.inner_calls())
   claim relies_on_kept(after, member, ordered, listed)
 
   stays_inside(group, truth, after, member)
   prove every from: Service, to: Service {
     if from != to and calls(after, from, to) and group.members.has(from) and group.members.has(to) {
-      group.inner_calls.has(Call(from, to))
+      group.inner_calls().has(Call(from, to))
     }
   }
 }
