@@ -6,8 +6,13 @@ import ./knowledge { Knowledge }
 import ./truth {
   are_neighbors, are_together, calls, calls_another_member, continues_cycle, has_company,
 }
+import ./version { Version }
 
-pub type Agent { pub readonly knowledge: Knowledge, pub readonly links: Frozen<Links> }
+pub type Agent {
+  pub readonly knowledge: Knowledge,
+  pub readonly links: Frozen<Links>,
+  settled_count: Int = 0,
+}
 
 // Whom an agent can learn from. Its reports share this, to show its calls and what it's waiting
 // for.
@@ -15,7 +20,6 @@ pub type Links {
   callers: BitSet,
   pub readonly callees: BitSet,
   unsettled: BitSet,  // The callees that aren't yet known to be in this group or to have a wave.
-  pub readonly version: Int = 0,  // Grows whenever a call is settled.
 }
 
 pub spec fn Agent.is_true(self, truth: Diagram) -> Bool {
@@ -59,6 +63,10 @@ pub fn Agent.new(
   Agent { knowledge, links: Frozen.of(links) }
 }
 
+pub fn Agent.version(self) -> Version {
+  Version { learned: @knowledge.amount(), settled: @settled_count }
+}
+
 // The agents that this one talks to.
 pub fn Agent.neighbors(self) -> List<Service> {
   claim every other: Int {
@@ -86,10 +94,8 @@ pub fn Agent.learn(edit self, neighbor: Knowledge) {
   if @links.callers.has(neighbor.service) { @knowledge.learn_from_caller(neighbor) }
   if @links.callees.has(neighbor.service) and @knowledge.learn_from_callee(neighbor) {
     if @links.unsettled.has(neighbor.service) {
-      @links.edit_value(links => {
-        links.unsettled.remove(neighbor.service)
-        links.version += 1
-      })
+      _ = @links.edit_value(links => links.unsettled.remove(neighbor.service))
+      @settled_count += 1
     }
 
     if @links.unsettled.is_empty() { @knowledge.count_self() }

@@ -1,7 +1,7 @@
 // Gathers the agents' reports, and decides when to stop waiting. It's told only how many services
 // there are, and it never tells an agent anything.
 import bitset { BitSet }
-import ./diagram { Diagram }
+import ./diagram { Diagram, Service }
 import ./node { Snapshot, Tick }
 import ./plan { are_true }
 
@@ -9,7 +9,7 @@ pub type Collector {
   patience: Int,  // How many ticks without progress it waits before it gives up.
   entries: List<Entry?>,
   progress_at: Tick = 0,
-  without_wave: Int,  // How many agents haven't reported one.
+  with_wave: Set<Service> = Set(),  // The agents that have reported one, which is then final.
 }
 
 data Entry { best: Frozen<Snapshot>, heard_at: Tick }
@@ -23,7 +23,7 @@ pub spec fn Collector.is_true(self, truth: Diagram) -> Bool {
 }
 
 pub fn Collector.new(service_count: Size, patience: Int) -> Collector {
-  Collector { patience, entries: List.filled(service_count, none), without_wave: service_count }
+  Collector { patience, entries: List.filled(service_count, none) }
 }
 
 // Keeps each agent's best report, which may not be the last to arrive.
@@ -33,24 +33,22 @@ pub fn Collector.receive(edit self, report: Frozen<Snapshot>, now: Tick) {
   }
 
   service = report.knowledge.service
+  var is_news = true
   if edit @entries[service] is some(entry) {
     entry.heard_at = now
-    if report.version <= entry.best.version {
-      // Settling a call may teach an agent nothing else. That's kept, but isn't progress.
-      if report.links.version > entry.best.links.version { entry.best = report }
-      return
-    }
-
-    if entry.best.knowledge.wave() is not none { @without_wave += 1 }
+    if report.version <= entry.best.version { return }
+    is_news = report.version.is_news_since(entry.best.version)
   }
 
-  if report.knowledge.wave() is not none { @without_wave -= 1 }
   @entries[service] = Entry { best: report, heard_at: now }
-  @progress_at = now
+  if is_news {
+    @progress_at = now
+    if report.knowledge.wave() is not none { @with_wave.add(service) }
+  }
 }
 
 pub fn Collector.is_done(self, now: Tick) -> Bool {
-  @without_wave == 0 or now - @progress_at >= @patience
+  @with_wave.size == @entries.size or now - @progress_at >= @patience
 }
 
 // Each agent's best report, or none if it's unanswered. One that has gone quiet has answered only

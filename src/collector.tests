@@ -16,7 +16,7 @@ fn Collector.hear(edit self, agent: Agent, now: Tick) { @receive(Snapshot.of(age
 
 fn Collector.holds(self, now: Tick, expected: [Agent?]) -> Bool {
   @answers(now).map(answer => answer?.version)
-    == expected.map(slot => slot.map(agent => agent.knowledge.amount()))
+    == expected.map(slot => slot.map(agent => agent.version()))
 }
 
 expect Collector(0, patience: 10).is_done(0)
@@ -63,12 +63,12 @@ test "a quiet agent's wave is kept if it got through, even when that taught noth
   caller.learn(middle.knowledge)
   before = copy caller
   caller.learn(last.knowledge)
-  expect Snapshot.of(caller).version == Snapshot.of(before).version
+  expect Snapshot.of(caller).version.learned == Snapshot.of(before).version.learned
 
   var collector = Collector(4, patience: 10)
   for agent in [middle, last, before] { collector.hear(agent, 1) }
   collector.hear(before, 7)
-  expect collector.holds(11, [caller, middle, none, none])
+  expect collector.holds(11, [before, middle, none, none])
 
   collector.hear(caller, 8)
   collector.hear(before, 9)  // A late report doesn't undo it.

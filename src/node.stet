@@ -8,27 +8,28 @@ import ./agent { Agent, Links }
 import ./diagram { Diagram, Service }
 import ./knowledge { Knowledge }
 import ./truth { are_linked, are_together, calls, continues_cycle }
+import ./version { Version }
 
 pub type Tick = Int
 
 pub const retry_interval = 5
 
-// What an agent knew at one time. A higher version from the same agent says more.
+// What an agent knew at one time.
 pub data Snapshot {
-  version: Int,
+  version: Version,
   knowledge: Knowledge,
   links: Frozen<Links>,
   next_in_group: Service?,
 }
 
-pub type Message = labels(Frozen<Snapshot>) | receipt(from: Service, version: Int)
+pub type Message = labels(Frozen<Snapshot>) | receipt(from: Service, learned: Int)
 pub type Packet = to_agent(Service, Message) | to_collector(Frozen<Snapshot>)
 
 pub type Node {
   agent: Agent,
   latest: Frozen<Snapshot>,
   has_new_labels: Bool = false,
-  unconfirmed: Set<Service>,  // The neighbors that may not have the latest snapshot.
+  unconfirmed: Set<Service>,  // The neighbors that may not have the latest news.
   send_at: Tick = 0,
 }
   claim @latest.knowledge.service == @agent.knowledge.service
@@ -88,7 +89,7 @@ pub fn Snapshot.of(agent: Agent) -> Frozen<Snapshot> {
   }
 
   Frozen.of(Snapshot {
-    version: agent.knowledge.amount(),
+    version: agent.version(),
     knowledge: agent.knowledge,
     links: agent.links,
     next_in_group: agent.next_in_group(),
@@ -124,10 +125,13 @@ pub fn Node.receive(edit self, message: Message) -> Packet? {
     :labels(snapshot) => {
       @agent.learn(snapshot.knowledge)
       @has_new_labels = true
-      :to_agent(snapshot.knowledge.service, :receipt(@agent.knowledge.service, snapshot.version))
+      :to_agent(
+        snapshot.knowledge.service,
+        :receipt(@agent.knowledge.service, snapshot.version.learned),
+      )
     }
-    :receipt(from, version) => {
-      if version == @latest.version { _ = @unconfirmed.swap_remove(from) }
+    :receipt(from, learned) => {
+      if learned == @latest.version.learned { _ = @unconfirmed.swap_remove(from) }
       none
     }
   }
@@ -144,13 +148,15 @@ pub fn Node.tick(edit self, now: Tick) -> List<Packet> {
     }
   }
 
-  if @has_new_labels and @agent.knowledge.amount() > @latest.version {
+  if @has_new_labels and @agent.version() > @latest.version {
+    previous = @latest.version
     @latest = Snapshot.of(@agent)
-    @unconfirmed = Set.of(@agent.neighbors())
-    @send_at = now
-  } else if @has_new_labels and @agent.links.version > @latest.links.version {
-    // Only the collector needs this, so it waits for the next report.
-    @latest = Snapshot.of(@agent)
+
+    // News goes out at once. Anything else waits for the next report.
+    if @latest.version.is_news_since(previous) {
+      @unconfirmed = Set.of(@agent.neighbors())
+      @send_at = now
+    }
   }
 
   @has_new_labels = false
