@@ -268,7 +268,7 @@ fn Answers.group(self, members: [Service]) -> Group {
     members,
     is_finished,
     wave: if has_wave { first.wave() } else { none },
-    cycle: kept_if_among(@cycle_from(members[0]), members),
+    cycle: cycle_if_among(@cycle_from(members[0]), members),
     waiting_for: @waiting_for(members, is_finished),
     calls: @calls_from(members),
   }
@@ -304,7 +304,7 @@ fn Answers.calls_from(self, members: [Service]) -> List<Call> {
 }
 
 // An unfinished group may be listed in several parts, and the walk from one can end in another.
-fn kept_if_among(take found: List<Service>?, members: [Service]) -> List<Service>? {
+fn cycle_if_among(take found: List<Service>?, members: [Service]) -> List<Service>? {
   claim result
     == if old found is some(cycle)
         and (every service in cycle {

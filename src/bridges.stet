@@ -9,7 +9,7 @@ pub type Need =
   | not_needed
   | incomplete
   | needed(from: Int, to: Int)
-  | kept_if_split(group_at: Size)  // Both ends are in this group of the plan, which is too large.
+  | needed_if_split(group_at: Size)  // Both ends are in this group of the plan, which is too large.
 
 // The waves are the diagram's own, so they don't depend on how a run went.
 pub spec fn Bridge.has_true_waves(self, truth: Diagram) -> Bool {
@@ -84,7 +84,7 @@ fn need(found: Plan, caller_place: Size?, callee_place: Size?, max_group: GroupL
   if caller_at == callee_at {
     // A group's suggestions suppose that the bridges inside it stay.
     is_too_large = max_group is some(limit) and found.groups[caller_at].is_too_large(limit)
-    return if is_too_large { :kept_if_split(caller_at) } else { :not_needed }
+    return if is_too_large { :needed_if_split(caller_at) } else { :not_needed }
   }
 
   from = found.groups[caller_at].wave else return :incomplete

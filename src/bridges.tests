@@ -21,8 +21,8 @@ expect need_of(4, 5) == :not_needed
 expect need_of(3, 0) == :not_needed
 expect need_of(0, 3) == :needed(1, 2)
 
-expect need_of(0, 1, max_group: 1) == :kept_if_split(0)
-expect need_of(4, 5, max_group: 1) == :kept_if_split(3)
+expect need_of(0, 1, max_group: 1) == :needed_if_split(0)
+expect need_of(4, 5, max_group: 1) == :needed_if_split(3)
 expect need_of(0, 1, max_group: 2) == :not_needed
 expect need_of(3, 0, max_group: 1) == :not_needed
 

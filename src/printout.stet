@@ -105,7 +105,7 @@ fn need_text(need: Need) -> Text {
     :incomplete => "incomplete"
     :needed(from, to) if from == to => "needed in wave {from}"
     :needed(from, to) => "needed from wave {from} to wave {to}"
-    :kept_if_split(group_at) => "keep it if group {group_at + 1} is split"
+    :needed_if_split(group_at) => "keep it if group {group_at + 1} is split"
   }
 }
 

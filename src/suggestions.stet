@@ -17,7 +17,9 @@ pub fn for_group(group: Group, limit: GroupLimit) -> List<Call> {
 
   // Bridging them all breaks the group up, and leaving out any one doesn't.
   claim every truth: Diagram, after: Diagram {
-    if is_finished_in(truth, group) and bridges_all(truth, after, group, result) {
+    if is_finished_in(truth, group)
+        and adds_only_harmless_calls(truth, after, group)
+        and has_none_of(after, result) {
       every member in group.members { group_fits(after, member, limit) }
     }
   } by {
@@ -25,7 +27,7 @@ pub fn for_group(group: Group, limit: GroupLimit) -> List<Call> {
   }
 
   claim every truth: Diagram, after: Diagram {
-    if is_finished_in(truth, group) and bridges_only(group.inner_calls(), after, result) {
+    if is_finished_in(truth, group) and has_all_except(after, group.inner_calls(), result) {
       each_is_missed(after, result, limit)
     }
   }
@@ -34,7 +36,7 @@ pub fn for_group(group: Group, limit: GroupLimit) -> List<Call> {
 
   service_count = group.members[group.members.size - 1] + 1
   ordered = by_load(group.inner_calls(), service_count)
-  var suggested = not_kept(ordered, service_count, limit)
+  var suggested = calls_to_bridge(ordered, service_count, limit)
   spec found = suggested
   suggested.sort()
   prove every call in suggested { found.has(call) }
@@ -45,17 +47,20 @@ pub fn for_group(group: Group, limit: GroupLimit) -> List<Call> {
   }
 
   prove every after: Diagram {
-    if bridges_only(group.inner_calls(), after, suggested) { bridges_only(ordered, after, found) }
+    if has_all_except(after, group.inner_calls(), suggested) {
+      has_all_except(after, ordered, found)
+    }
   }
 
   prove every truth: Diagram, after: Diagram, member: Service {
     if is_finished_in(truth, group)
-        and bridges_all(truth, after, group, suggested)
+        and adds_only_harmless_calls(truth, after, group)
+        and has_none_of(after, suggested)
         and group.members.has(member) {
       group_fits(after, member, limit)
     }
   } by {
-    only_kept_calls_remain(group, truth, after, member, ordered, found)
+    only_unlisted_calls_remain(group, truth, after, member, ordered, found)
   }
 
   suggested
@@ -70,71 +75,72 @@ fn by_load(inner_calls: [Call], service_count: Size) -> List<Call> {
   inner_calls.sorted_by(call => (loads[call.caller] - loads[call.callee], call))
 }
 
-// Keeps each call in turn, unless that would make a group too large, and returns the others.
-fn not_kept(ordered: [Call], service_count: Size, limit: GroupLimit) -> List<Call> {
+// Leaves each call in turn unbridged, unless that would make a group too large.
+fn calls_to_bridge(ordered: [Call], service_count: Size, limit: GroupLimit) -> List<Call> {
   claim every call in result { ordered.has(call) }
   claim every after: Diagram, service: Service {
-    if service < service_count and relies_on_kept(after, service, ordered, result) {
+    if service < service_count and relies_on_unlisted(after, service, ordered, result) {
       group_fits(after, service, limit)
     }
   }
 
   claim every after: Diagram {
-    if ordered.all_distinct(call => call) and bridges_only(ordered, after, result) {
+    if ordered.all_distinct(call => call) and has_all_except(after, ordered, result) {
       each_is_missed(after, result, limit)
     }
   }
 
-  var kept = Paths(service_count), others = List<Call>()
+  var unbridged = Paths(service_count), to_bridge = List<Call>()
   for at, Call { caller, callee } in ordered {
-    invariant kept.fits(limit)
-    invariant every service in 0..service_count { kept.leads(service, service) }
-    invariant every call in others {
+    invariant unbridged.fits(limit)
+    invariant every service in 0..service_count { unbridged.leads(service, service) }
+    invariant every call in to_bridge {
       any earlier in 0..at { ordered[earlier] == call }
     }
 
     invariant every earlier in 0..at {
-      others.has(ordered[earlier]) or kept.leads(ordered[earlier].caller, ordered[earlier].callee)
+      to_bridge.has(ordered[earlier])
+        or unbridged.leads(ordered[earlier].caller, ordered[earlier].callee)
     }
 
     // Paths are only ever added, so a call that was refused would still be refused.
     invariant every after: Diagram {
-      if kept.is_true(after) { each_is_missed(after, others, limit) }
+      if unbridged.is_true(after) { each_is_missed(after, to_bridge, limit) }
     }
 
     invariant every after: Diagram {
-      if ordered.all_distinct(call => call) and bridges_only(ordered[..at], after, others) {
-        kept.is_true(after)
+      if ordered.all_distinct(call => call) and has_all_except(after, ordered[..at], to_bridge) {
+        unbridged.is_true(after)
       }
     }
 
-    members = kept.group_with(caller, callee)
+    members = unbridged.group_with(caller, callee)
     if members.size > limit {
       prove every after: Diagram {
-        if kept.is_true(after) and calls(after, caller, callee) {
+        if unbridged.is_true(after) and calls(after, caller, callee) {
           not group_fits(after, caller, limit)
         }
       } by {
-        call_makes_its_group(kept, after, caller, callee, members, limit)
+        call_makes_its_group(unbridged, after, caller, callee, members, limit)
       }
 
-      others.push(Call(caller, callee))
+      to_bridge.push(Call(caller, callee))
     } else {
-      spec before = kept
-      kept.add(caller, callee)
-      proof still_fits(before, kept, caller, callee, members, limit)
+      spec before = unbridged
+      unbridged.add(caller, callee)
+      proof still_fits(before, unbridged, caller, callee, members, limit)
     }
   }
 
   prove every after: Diagram, service: Service {
-    if service < service_count and relies_on_kept(after, service, ordered, others) {
+    if service < service_count and relies_on_unlisted(after, service, ordered, to_bridge) {
       group_fits(after, service, limit)
     }
   } by {
-    covered_group_fits(kept, after, service, limit)
+    covered_group_fits(unbridged, after, service, limit)
   }
 
-  others
+  to_bridge
 }
 
 // Someone who does all that a plan says of its bridges is left with no part of a finished group
@@ -159,7 +165,8 @@ pub proof fn following_the_advice_is_enough(
     if group.members.size <= limit {
       small_group_fits(group, truth, after, limit)
     } else {
-      prove bridges_all(truth, after, group, for_group(group, limit))
+      prove adds_only_harmless_calls(truth, after, group)
+        and has_none_of(after, for_group(group, limit))
     }
   }
 }
@@ -183,16 +190,17 @@ pub spec fn is_finished_in(truth: Diagram, group: Group) -> Bool {
   group.is_finished and group.is_true(truth) and is_ascending_below(group.members, truth.names.size)
 }
 
-// Whether `after` has none of the listed calls, and no new one that's inside this group or joins
-// any.
-pub spec fn bridges_all(truth: Diagram, after: Diagram, group: Group, listed: [Call]) -> Bool {
-  joins_no_groups(truth, after)
-    and (every call in listed { not calls(after, call.caller, call.callee) })
-    and every caller in group.members {
-      every callee in group.members {
-        if calls(after, caller, callee) { calls(truth, caller, callee) }
-      }
+pub spec fn has_none_of(after: Diagram, listed: [Call]) -> Bool {
+  every call in listed { not calls(after, call.caller, call.callee) }
+}
+
+// Whether no call that's new in `after` joins any groups, or is inside this one.
+pub spec fn adds_only_harmless_calls(truth: Diagram, after: Diagram, group: Group) -> Bool {
+  joins_no_groups(truth, after) and every caller in group.members {
+    every callee in group.members {
+      if calls(after, caller, callee) { calls(truth, caller, callee) }
     }
+  }
 }
 
 // Whether `after` has none of the suggested calls, and no new ones but bridges that aren't needed.
@@ -202,20 +210,17 @@ pub spec fn follows_advice(
   bridged: [Bridge],
   suggested: [Call],
 ) -> Bool {
-  (every call in suggested { not calls(after, call.caller, call.callee) })
-    and every caller: Int, callee: Int {
-      if calls(after, caller, callee) and not calls(truth, caller, callee) {
-        any bridge in bridged {
-          bridge.call.caller == caller
-            and bridge.call.callee == callee
-            and bridge.need is :not_needed
-        }
+  has_none_of(after, suggested) and every caller: Int, callee: Int {
+    if calls(after, caller, callee) and not calls(truth, caller, callee) {
+      any bridge in bridged {
+        bridge.call.caller == caller and bridge.call.callee == callee and bridge.need is :not_needed
       }
     }
+  }
 }
 
 // Whether `after` has all these calls, apart from some of those listed.
-pub spec fn bridges_only(inner_calls: [Call], after: Diagram, listed: [Call]) -> Bool {
+pub spec fn has_all_except(after: Diagram, inner_calls: [Call], listed: [Call]) -> Bool {
   every call in inner_calls { listed.has(call) or calls(after, call.caller, call.callee) }
 }
 
@@ -227,7 +232,7 @@ pub spec fn each_is_missed(after: Diagram, listed: [Call], limit: Int) -> Bool {
 }
 
 // Whether the service's group is held together only by calls that are in `ordered` and not listed.
-spec fn relies_on_kept(after: Diagram, service: Int, ordered: [Call], listed: [Call]) -> Bool {
+spec fn relies_on_unlisted(after: Diagram, service: Int, ordered: [Call], listed: [Call]) -> Bool {
   opaque
   every from: Service, to: Service {
     if from != to

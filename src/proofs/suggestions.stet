@@ -25,7 +25,7 @@ proof fn small_group_fits(group: Group, truth: Diagram, after: Diagram, limit: I
   }
 }
 
-proof fn only_kept_calls_remain(
+proof fn only_unlisted_calls_remain(
   group: Group,
   truth: Diagram,
   after: Diagram,
@@ -35,9 +35,9 @@ proof fn only_kept_calls_remain(
 ) {
   require is_finished_in(truth, group),
     group.members.has(member),
-    bridges_all(truth, after, group, listed)
+    adds_only_harmless_calls(truth, after, group) and has_none_of(after, listed)
   require is_permutation(ordered, group.inner_calls())
-  claim relies_on_kept(after, member, ordered, listed)
+  claim relies_on_unlisted(after, member, ordered, listed)
 
   stays_inside(group, truth, after, member)
   prove every from: Service, to: Service {
