@@ -15,10 +15,10 @@ expect waves("a -> b\nb -> c\nc -> a, d\nd -> e") == [3, 3, 3, 2, 1]
 
 test "a service gets its wave exactly when it doesn't reach a silent agent" (
   calls: List<SmallCall>,
-  booked: [Booking?; 3],
+  bookings: [Booking?; 3],
   quiet: Small?,
 ) {
-  truth = diagram_of(calls, booked)
+  truth = diagram_of(calls, bookings)
   model = Model(truth)
   silent = model.services().filter(service => quiet == service)
   for service, agent in settled(truth, silent) {
@@ -33,10 +33,10 @@ type Step = hear(to: Small, message: u8) | round | crash(Small)
 
 test "no order of messages and crashes gives a wrong wave" (
   calls: List<SmallCall>,
-  booked: [Booking?; 3],
+  bookings: [Booking?; 3],
   steps: List<Step>,
 ) {
-  truth = diagram_of(calls, booked)
+  truth = diagram_of(calls, bookings)
   model = Model(truth)
   expected = model.services().map(service => model.wave(service))
   var agents = model.services().map(service => fresh(truth, service))

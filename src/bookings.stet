@@ -8,7 +8,7 @@ import ./truth {
 
 part proofs/bookings
 
-pub data Clash { service: Service, booked: BookedWave, earliest: Earliest }
+pub data Clash { service: Service, booked_wave: BookedWave, earliest: Earliest }
 
 // A wave that a service can't move before, and the service whose booking makes that so, if any.
 pub data Earliest { wave: Int, set_by: Service? }
@@ -20,15 +20,17 @@ data Wait { call: Call, gap: Int }
 pub spec fn are_kept(found: Plan, bookings: Bookings) -> Bool {
   every group in found.groups {
     every member in group.members {
-      if group.wave is some(wave) and bookings.get(member) is some(booked) { wave == booked }
+      if group.wave is some(wave) and bookings.get(member) is some(booked_wave) {
+        wave == booked_wave
+      }
     }
   }
 }
 
 // Whether the booking is a real one, and its service can't move before the later wave that's given.
 pub spec fn Clash.is_true(self, truth: Diagram) -> Bool {
-  truth.bookings.get(@service) == @booked
-    and @booked < @earliest.wave
+  truth.bookings.get(@service) == @booked_wave
+    and @booked_wave < @earliest.wave
     and not can_move_by(truth, @service, @earliest.wave - 1)
 }
 
@@ -43,7 +45,7 @@ pub spec fn is_plan_for(truth: Diagram, found: Plan) -> Bool {
 // Nobody is told to give up a date that some other choice of waves would have kept.
 pub proof fn no_waves_mend_a_clash(truth: Diagram, clash: Clash, waves: [Int?]) {
   require clash.is_true(truth), is_workable(truth, waves), clash.service < waves.size
-  claim waves[clash.service] != clash.booked
+  claim waves[clash.service] != clash.booked_wave
 
   if waves[clash.service] is some(wave) {
     workable_wave_is_late_enough(truth, waves, clash.service, wave)
@@ -61,8 +63,8 @@ pub fn first_clash(found: Plan, bookings: Bookings, service_count: Size) -> Clas
   }
 
   for service, earliest in earliest_waves(found, bookings, service_count) {
-    if bookings.get(service) is some(booked) and booked < earliest.wave {
-      return Clash { service, booked, earliest }
+    if bookings.get(service) is some(booked_wave) and booked_wave < earliest.wave {
+      return Clash { service, booked_wave, earliest }
     }
   }
 

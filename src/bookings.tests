@@ -5,41 +5,46 @@ import ./reader
 import ./simulation { Scenario }
 
 // The services are named a, b, c and so on, and numbered from 0.
-fn clash_in(text: Str, booked: [(Service, BookedWave)], silent: [Service] = []) -> Clash? {
+fn clash_in(text: Str, bookings: [(Service, BookedWave)], silent: [Service] = []) -> Clash? {
   var truth = reader.parse(text)
-  for (service, wave) in booked { truth.book(service, wave) }
+  for (service, wave) in bookings { truth.book(service, wave) }
   found = simulation.run(truth, Scenario { stops: Map.of(silent, service => (service, 0)) }).plan
   first_clash(found, truth.bookings, truth.names.size)
 }
 
-fn clash(service: Service, booked: BookedWave, earliest: Int, set_by: Service? = none) -> Clash {
-  Clash { service, booked, earliest: Earliest { wave: earliest, set_by } }
+fn clash(
+  service: Service,
+  booked_wave: BookedWave,
+  earliest: Int,
+  set_by: Service? = none,
+) -> Clash {
+  Clash { service, booked_wave, earliest: Earliest { wave: earliest, set_by } }
 }
 
 test "a booking has to leave a wave for each group below it" {
   chain = "a -> b\nb -> c"
-  expect clash_in(chain, [(0, 2)]) == clash(0, booked: 2, earliest: 3)
+  expect clash_in(chain, [(0, 2)]) == clash(0, booked_wave: 2, earliest: 3)
   expect clash_in(chain, [(0, 3)]) is none
-  expect clash_in(chain, [(0, 6), (2, 5)]) == clash(0, booked: 6, earliest: 7, set_by: 2)
+  expect clash_in(chain, [(0, 6), (2, 5)]) == clash(0, booked_wave: 6, earliest: 7, set_by: 2)
   expect clash_in(chain, [(0, 7), (2, 5)]) is none
 }
 
 test "of two bookings that set the same wave, a clash names the one that's found first" {
   // The calls are followed in order of caller, so a hears of c before b has heard of d.
   expect clash_in("a -> b, c\nb -> d", [(0, 2), (2, 5), (3, 4)])
-    == clash(0, booked: 2, earliest: 6, set_by: 2)
+    == clash(0, booked_wave: 2, earliest: 6, set_by: 2)
 }
 
 test "a group's bookings have to agree, even if it has no wave or isn't finished" {
   text = "a -> b\nb -> a\n{each("c", "b -> c", "b -> c\nc -> a")}"
   expect clash_in(text, [(0, 5), (1, 4)], silent: [2])
-    == clash(1, booked: 4, earliest: 5, set_by: 0)
+    == clash(1, booked_wave: 4, earliest: 5, set_by: 0)
   expect clash_in(text, [(0, 5), (1, 5)], silent: [2]) is none
 }
 
 test "a clash that no answer could mend doesn't wait for an unanswered agent" {
   expect clash_in("a -> b\nb -> c", [(0, 5), (1, 5)], silent: [Service(each(1, 2))])
-    == clash(0, booked: 5, earliest: 6, set_by: 1)
+    == clash(0, booked_wave: 5, earliest: 6, set_by: 1)
 }
 
 test "there's no clash if only an unanswered agent's calls would show it" {
@@ -51,12 +56,12 @@ test "there's no clash if only an unanswered agent's calls would show it" {
 
 test "whatever the faults, a clash is real, and a plan with none keeps its bookings" (
   calls: List<SmallCall>,
-  booked: [Booking?; 3],
+  bookings: [Booking?; 3],
   stops: [(Small, Early)?; 2],
   patience: Early,
   seed: Int,
 ) {
-  truth = diagram_of(calls, booked)
+  truth = diagram_of(calls, bookings)
   scenario = Scenario {
     seed,
     faults: Faults { loss: 30.0, max_delay: 4 },
@@ -66,7 +71,7 @@ test "whatever the faults, a clash is real, and a plan with none keeps its booki
 
   found = simulation.run(truth, scenario).plan
   if first_clash(found, truth.bookings, truth.names.size) is some(first) {
-    expect first.booked < first.earliest.wave <= Model(truth).wave(first.service)
+    expect first.booked_wave < first.earliest.wave <= Model(truth).wave(first.service)
     return
   }
 

@@ -5,7 +5,7 @@ import cli
 import io
 import system
 import ./advice { Advice }
-import ./bookings
+import ./bookings { are_kept, first_clash }
 import ./diagram { BookedWave, Diagram }
 import ./network { Faults, Percent, Ticks }
 import ./plan { GroupLimit }
@@ -87,12 +87,12 @@ fn scenario(options: Options, truth: Diagram) -> Scenario {
 
 // Returns the exit code, which says whether the plan is complete.
 fn run(options: Options) -> u8 {
-  claim before printout.plan_text(found, _, _, booked) { bookings.are_kept(found, booked) }
+  claim before printout.plan_text(found, _, _, bookings) { are_kept(found, bookings) }
 
   var truth = read_diagram(options.file)
   add_bookings(options, edit truth)
   outcome = simulation.run(truth, scenario(options, truth))
-  if bookings.first_clash(outcome.plan, truth.bookings, truth.names.size) is some(clash) {
+  if first_clash(outcome.plan, truth.bookings, truth.names.size) is some(clash) {
     fail Failure.bad_input(printout.clash_text(clash, truth.names, truth.bookings))
   }
 

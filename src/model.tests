@@ -17,10 +17,10 @@ pub data Booking { service: Small, wave: NearWave }
 // A tick that's soon enough for the agents still to be at work.
 pub type Early = Int where 0 <= it <= 60
 
-pub fn diagram_of(calls: [SmallCall], booked: [Booking?] = []) -> Diagram {
+pub fn diagram_of(calls: [SmallCall], bookings: [Booking?] = []) -> Diagram {
   names: List<Name> = List.filled_by(service_count, service => "s{service}")
   var truth = Diagram.of(names, calls.map(call => call.to_call()))
-  for slot in booked {
+  for slot in bookings {
     if slot is some(booking) { truth.book(booking.service, booking.wave) }
   }
 
@@ -65,8 +65,8 @@ pub fn Model.group_depends_on(self, service: Int, silent: [Size]) -> Bool {
 // before any member's booking.
 pub fn Model.wave(self, service: Int) -> Int {
   below = @services().filter(other => @reaches(service, other) and not @reaches(other, service))
-  booked = @group(service).filter_map(member => @bookings.get(member))
-  max(1 + (below.map(other => @wave(other)).max() else 0), booked.max() else 1)
+  booked_waves = @group(service).filter_map(member => @bookings.get(member))
+  max(1 + (below.map(other => @wave(other)).max() else 0), booked_waves.max() else 1)
 }
 
 pub fn Model.wave_depends_on(self, service: Int, silent: [Size]) -> Bool {

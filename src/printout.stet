@@ -9,7 +9,7 @@ import ./simulation { Outcome }
 pub const patience_hint =
   "An unanswered agent may only be slow. If it's running, try a greater --patience."
 
-pub fn plan_text(found: Plan, advice: Advice, names: [Text], booked: Bookings) -> Text {
+pub fn plan_text(found: Plan, advice: Advice, names: [Text], bookings: Bookings) -> Text {
   var text = "", last_heading = ""
   for index, group in found.groups {
     heading = if group.wave is some(wave) { "Wave {wave}" } else { "Incomplete: no wave yet" }
@@ -17,7 +17,7 @@ pub fn plan_text(found: Plan, advice: Advice, names: [Text], booked: Bookings) -
     last_heading = heading
     text.add("  Group {index + 1}: {join(group.members, names, ", ")}\n")
     is_too_large = advice.too_large.has(index)
-    for line in details(group, is_too_large, names, booked) { text.add("    {line}\n") }
+    for line in details(group, is_too_large, names, bookings) { text.add("    {line}\n") }
   }
 
   text.add(section("Bridges", advice.bridges.map(bridge => bridge_line(bridge, names))))
@@ -25,7 +25,7 @@ pub fn plan_text(found: Plan, advice: Advice, names: [Text], booked: Bookings) -
   text.add(section("Suggested bridges", suggested))
   if not found.unanswered.is_empty() {
     text.add("Unanswered: {join(found.unanswered, names, ", ")}\n")
-    for line in booked_lines(found.unanswered, names, booked, has_wave: false) {
+    for line in booked_lines(found.unanswered, names, bookings, has_wave: false) {
       text.add("  {line}\n")
     }
   }
@@ -34,13 +34,13 @@ pub fn plan_text(found: Plan, advice: Advice, names: [Text], booked: Bookings) -
   text
 }
 
-pub fn clash_text(clash: Clash, names: [Text], booked: Bookings) -> Text {
+pub fn clash_text(clash: Clash, names: [Text], bookings: Bookings) -> Text {
   reason = match clash.earliest.set_by {
-    some(other) => "it depends on {names[other]}, which is booked for wave {booked[other]}"
+    some(other) => "it depends on {names[other]}, which is booked for wave {bookings[other]}"
     none => "the groups that it depends on have to move first"
   }
 
-  booking = "{names[clash.service]} is booked for wave {clash.booked}"
+  booking = "{names[clash.service]} is booked for wave {clash.booked_wave}"
   "{booking}, but can't move before wave {clash.earliest.wave}, since {reason}"
 }
 
@@ -53,8 +53,8 @@ pub fn traffic_line(outcome: Outcome) -> Text {
   "Simulated {ticks}, {messages} ({outcome.lost.with_commas()} lost) and {crashes}."
 }
 
-fn details(group: Group, is_too_large: Bool, names: [Text], booked: Bookings) -> List<Text> {
-  var lines = booked_lines(group.members, names, booked, has_wave: group.wave is not none)
+fn details(group: Group, is_too_large: Bool, names: [Text], bookings: Bookings) -> List<Text> {
+  var lines = booked_lines(group.members, names, bookings, has_wave: group.wave is not none)
   if group.cycle is some(cycle) {
     lines.push("cycle: {join(cycle + [cycle[0]], names, " -> ")}")
   }
@@ -82,12 +82,12 @@ fn incomplete_lines(group: Group, names: [Text]) -> List<Text> {
 fn booked_lines(
   services: [Service],
   names: [Text],
-  booked: Bookings,
+  bookings: Bookings,
   has_wave: Bool,
 ) -> List<Text> {
   doubt = if has_wave { "" } else { " (not confirmed)" }
   services.filter_map(service => {
-    booked.get(service).map(wave => "booked: {names[service]} for wave {wave}{doubt}")
+    bookings.get(service).map(wave => "booked: {names[service]} for wave {wave}{doubt}")
   })
 }
 

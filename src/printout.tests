@@ -3,7 +3,7 @@ import ./plan { group_of }
 test "if every agent answered but time ran out, it says so" {
   found = Plan { groups: [group_of([0], is_finished: false)], unanswered: [] }
   advice = Advice(found, bridged: [], max_group: none)
-  expect plan_text(found, advice, ["a"], booked: Map()) == """
+  expect plan_text(found, advice, ["a"], bookings: Map()) == """
     Incomplete: no wave yet
       Group 1: a
         members: incomplete, there may be more

@@ -60,10 +60,10 @@ fn expect_safe(truth: Diagram, found: Plan) {
 
 test "losses, delays, repeats and crashes don't change the plan" (
   calls: List<SmallCall>,
-  booked: [Booking?; 3],
+  bookings: [Booking?; 3],
   seed: Int,
 ) {
-  truth = diagram_of(calls, booked)
+  truth = diagram_of(calls, bookings)
   found = run(truth, stormy(seed)).plan
   expect_safe(truth, found)
   expect found.is_complete()
@@ -198,11 +198,11 @@ fn progress(agent: Agent, group: [Service]) -> Int {
 
 test "a dead agent is unanswered just if it reported no wave, or a live one still needs it" (
   calls: List<SmallCall>,
-  booked: [Booking?; 3],
+  bookings: [Booking?; 3],
   deaths: [Death?; 7],
   seed: Int,
 ) {
-  truth = diagram_of(calls, booked)
+  truth = diagram_of(calls, bookings)
   services = Model(truth).services()
   seen = watch(truth, stormy(seed), deaths)
   dead = services.filter(service => seen.scenario.stops.has(service))
@@ -224,10 +224,10 @@ test "a dead agent is unanswered just if it reported no wave, or a live one stil
 // With no faults, an agent's neighbors get its wave in the same tick as the collector does.
 test "agents that die once they've reported and passed on their waves change nothing" (
   calls: List<SmallCall>,
-  booked: [Booking?; 3],
+  bookings: [Booking?; 3],
   deaths: [Death?; 7],
 ) {
-  truth = diagram_of(calls, booked)
+  truth = diagram_of(calls, bookings)
   others = deaths.map(death => if death is some(:after_reporting_wave(_)) { none } else { death })
   expect run(truth, watch(truth, Scenario {}, deaths).scenario).plan
     == run(truth, watch(truth, Scenario {}, others).scenario).plan
@@ -242,9 +242,9 @@ test "a plan is safe whatever the faults, and however soon the collector gives u
   crashes: Tenths,
   patience: Early,
   stops: List<(Small, Early)>,
-  booked: [Booking?; 3],
+  bookings: [Booking?; 3],
 ) {
-  truth = diagram_of(calls, booked)
+  truth = diagram_of(calls, bookings)
   scenario = Scenario {
     seed,
     faults: Faults { loss: F64(10 * loss), repeats: 30.0, max_delay: 4 },

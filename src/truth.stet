@@ -61,7 +61,9 @@ pub spec fn group_fits(truth: Diagram, service: Int, limit: Int) -> Bool {
 }
 
 pub spec fn is_booked_after(truth: Diagram, service: Int, wave: Int) -> Bool {
-  Size.of(service) is some(key) and truth.bookings.get(key) is some(booked) and booked > wave
+  Size.of(service) is some(key)
+    and truth.bookings.get(key) is some(booked_wave)
+    and booked_wave > wave
 }
 
 // Whether a wave leaves enough earlier ones for all the other groups that the service reaches, with

@@ -51,12 +51,12 @@ fn bridged_tangle() -> Bank {
 // Every service is booked, with 2,000 waves from each layer to the next.
 fn booked_layers() -> Bank {
   waves = List.filled_by(5000, at => (Size(at), 2000 * (at / 100 + 1)))
-  Bank { ..layers(), booked: Map.of_pairs(waves) }
+  Bank { ..layers(), bookings: Map.of_pairs(waves) }
 }
 
 // The top's booking is one wave too soon for that of the silent service at the bottom.
 fn overbooked_chain() -> Bank {
-  Bank { ..chain(), silent: [0], booked: Map.of_pairs([(0, 98_002), (1999, 100_000)]) }
+  Bank { ..chain(), silent: [0], bookings: Map.of_pairs([(0, 98_002), (1999, 100_000)]) }
 }
 
 // `last_line` is worked out by hand, as a check on the reference.

@@ -8,7 +8,7 @@ pub data Bank {
   bridges: List<(Size, Size)> = [],  // Each is one of the calls, between different services.
   silent: List<Size> = [],
   max_group: Int? = none,
-  booked: Map<Size, Int> = Map(),
+  bookings: Map<Size, Int> = Map(),
 }
 
 // The input for the program, with a line for each bridge, each call and each service.
@@ -22,7 +22,7 @@ pub fn Bank.text(self) -> Text {
 pub fn Bank.options(self) -> List<Text> {
   limit: List<Text> = if @max_group is some(most) { ["--max-group", "{most}"] } else { [] }
   var options = limit + @silent.flat_map(service => ["--silent", @names[service]])
-  for service, wave in @booked { options.append(["--book", @names[service], "{wave}"]) }
+  for service, wave in @bookings { options.append(["--book", @names[service], "{wave}"]) }
   options
 }
 
@@ -32,16 +32,16 @@ pub fn Bank.exit_code(self) -> Int {
 
 // How standard error begins, if a booking can't be kept.
 pub fn Bank.refusal(self) -> Text? {
-  if @booked.is_empty() { return none }
+  if @bookings.is_empty() { return none }
 
   var earliest = Map<Size, Int>()
   for group in @groups() {
     for member in group.members { earliest[member] = group.earliest }
   }
 
-  for service in @by_name(@booked.keys()) {
-    if earliest.get(service) is some(wave) and wave != @booked[service] {
-      booking = "{@names[service]} is booked for wave {@booked[service]}"
+  for service in @by_name(@bookings.keys()) {
+    if earliest.get(service) is some(wave) and wave != @bookings[service] {
+      booking = "{@names[service]} is booked for wave {@bookings[service]}"
       return "convoy: {booking}, but can't move before wave {wave},"
     }
   }
@@ -61,9 +61,9 @@ pub fn Bank.expected_output(self) -> Text {
     }
 
     lines.push("  Group {index + 1}: {@listed(group.members)}")
-    for member in @by_name(group.members.filter(service => @booked.has(service))) {
+    for member in @by_name(group.members.filter(service => @bookings.has(service))) {
       ending = if group.wave is none { " (not confirmed)" } else { "" }
-      lines.push("    booked: {@names[member]} for wave {@booked[member]}{ending}")
+      lines.push("    booked: {@names[member]} for wave {@bookings[member]}{ending}")
     }
 
     if not group.cycle.is_empty() {
@@ -127,7 +127,7 @@ fn Bank.groups(self) -> List<Group> {
   }
 
   finished = Set.of(groups.filter(group => not group.is_in_doubt).flat_map(group => group.members))
-  var earliest = List.filled_by(@names.size, service => @booked.get(service) else 1)
+  var earliest = List.filled_by(@names.size, service => @bookings.get(service) else 1)
   groups.sort_by(group => group.reached)
   for edit group in groups {
     inside = Set.of(group.members)
@@ -225,8 +225,8 @@ fn Bank.last_lines(self, groups: [Group]) -> List<Text> {
   }
 
   placed = groups.filter(group => group.wave is not none).flat_map(group => group.members)
-  unconfirmed = @by_name(@booked.keys().filter(service => @silent.has(service)))
-    .map(service => "  booked: {@names[service]} for wave {@booked[service]} (not confirmed)")
+  unconfirmed = @by_name(@bookings.keys().filter(service => @silent.has(service)))
+    .map(service => "  booked: {@names[service]} for wave {@bookings[service]} (not confirmed)")
   ["Unanswered: {@listed(@silent)}"]
     + unconfirmed
     + ["Incomplete: {placed.size.with_commas()} of {services} placed in a wave."]

@@ -154,21 +154,21 @@ test "bookings that no answer could keep aren't shown as confirmed" with scenari
 
 test "a clash that only an unanswered agent's calls show is left unconfirmed" with scenarios {
   with_tool(() => {
-    booked = "bank --book cards 5 --book payments 3"
-    result = run_command("{booked} --silent fraud")
+    bookings = "bank --book cards 5 --book payments 3"
+    result = run_command("{bookings} --silent fraud")
     expected = plan_without_fraud
       .replace(": cards\n", ": cards\n    booked: cards for wave 5 (not confirmed)\n")
       .replace(": payments\n", ": payments\n    booked: payments for wave 3 (not confirmed)\n")
     expect result.exit_code == 1 and result.stdout == expected
-    expect run_command(booked).exit_code == 2
+    expect run_command(bookings).exit_code == 2
   })
 }
 
 test "the bookings of unanswered services are listed by name" with scenarios {
   with_tool(() => {
     silent = "--silent web --silent old --silent archive"
-    booked = "--book web 1 --book login 2 --book statements 5 --book archive 4"
-    result = run_command("{silent} {booked}", input: "web -> old\nlogin\nstatements -> archive\n")
+    bookings = "--book web 1 --book login 2 --book statements 5 --book archive 4"
+    result = run_command("{silent} {bookings}", input: "web -> old\nlogin\nstatements -> archive\n")
     expect result.exit_code == 1 and result.stdout == """
       Wave 2
         Group 1: login
@@ -241,7 +241,7 @@ test "whatever the faults, a plan shows each booking once: in its wave, or as no
       return
     }
 
-    for service, wave in small.booked {
+    for service, wave in small.bookings {
       booking = "booked: {small.names[service]} for wave "
       shown = lines_under_headings(result.stdout, booking)
       expect shown.size == 1

@@ -25,7 +25,7 @@ pub fn small_bank(
     bridges: bridged.filter(call => call.from != call.to).map(pair),
     silent: silent.map(service => Size(service)),
     max_group,
-    booked: Map.of(bookings, booking => (Size(booking.service), Int(booking.wave))),
+    bookings: Map.of(bookings, booking => (Size(booking.service), Int(booking.wave))),
   }
 }
 

@@ -138,7 +138,7 @@ test "with just the bridges that a plan advises, its finished groups are small e
   // The booking is late enough that it can always be kept.
   first = Bank {
     ..small_bank(calls, bridged, filled([quiet]), max_group: max_others + 1),
-    booked: Map.of(filled([booking]), late => (Size(late.service), late.wave + 6)),
+    bookings: Map.of(filled([booking]), late => (Size(late.service), late.wave + 6)),
   }
 
   unbridged = Bank { ..first, bridges: [] }
