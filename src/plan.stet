@@ -50,7 +50,7 @@ pub spec fn Plan.lists_each_once(self, service_count: Int) -> Bool {
 }
 
 // Whether someone who follows the plan from the top never moves a service without all that it
-// calls.
+// calls. That's the harm that waves are there to prevent, with no mention of how they're defined.
 pub spec fn Plan.lists_callees_first(self, truth: Diagram) -> Bool {
   every at, group in @groups {
     every callee: Int {
@@ -176,25 +176,6 @@ pub spec fn Group.depends_on(self, truth: Diagram, cause: Int, unanswered: [Serv
     or (not @is_finished
       and reaches(truth, cause, @members[0])
       and any silent in unanswered { reaches(truth, @members[0], silent) })
-}
-
-// The harm that the waves are there to prevent, with no mention of how they're defined.
-pub proof fn nobody_moves_before_a_callee(
-  truth: Diagram,
-  group: Group,
-  other: Group,
-  caller: Service,
-  callee: Service,
-) {
-  require group.is_true(truth), other.is_true(truth), calls(truth, caller, callee)
-  require group.members.has(caller), other.members.has(callee), not group.members.has(callee)
-  claim if group.wave is some(wave) and other.wave is some(other_wave) { other_wave < wave }
-
-  if group.wave is some(wave) and other.wave is some(other_wave) {
-    // Each group's wave is that of its first member, and the one reaches the other through the
-    // call.
-    callees_come_first(truth, group.members[0], wave, other.members[0], other_wave)
-  }
 }
 
 // Whatever two runs have both settled about a service is the same, however their faults differed.

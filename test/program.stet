@@ -1,4 +1,4 @@
-// Runs the built program, for the scripts in this folder.
+// Runs the built program, for the scripts in test/ and slow/.
 import error
 import exec
 import ./reference { Bank }
