@@ -71,6 +71,7 @@ pub fn run(truth: Diagram, scenario: Scenario) -> Outcome {
     Machine.running(Node(Agent(service, truth.callers[service], truth.callees[service], booking)))
   })
 
+  prove every service, machine in machines { machine.is_true(truth, service) }
   var simulation = Simulation {
     machines,
     network: Network(scenario.faults, random.stream(scenario.seed, 0)),
@@ -82,8 +83,11 @@ pub fn run(truth: Diagram, scenario: Scenario) -> Outcome {
     invariant simulation.is_true(truth)
 
     simulation.crash_and_restart(scenario)
+    prove simulation.is_true(truth)
     simulation.send()
+    prove simulation.is_true(truth)
     simulation.now += 1
+    prove simulation.is_true(truth)
     simulation.deliver()
   }
 
@@ -129,6 +133,10 @@ fn Simulation.send(edit self) {
   }
 
   for edit machine in @machines {
+    invariant every truth: Diagram {
+      if (old self).is_true(truth) { @is_true(truth) }
+    }
+
     if edit machine is :running(node) {
       for packet in take node.tick(@now) { @network.send(packet, @now) }
     }
