@@ -200,8 +200,6 @@ pub proof fn faults_never_change_a_result(
     prove every member in group.members { other.has(member) }
     prove every member in other.members { group.has(member) }
     same_services_in_order(group.members, other.members, truth.names.size)
-    prove every call in group.calls { other.calls.has(call) }
-    prove every call in other.calls { group.calls.has(call) }
     same_members_sorted(group.calls, other.calls, (a, b) => a < b)
   }
 }
