@@ -19,9 +19,9 @@ None.
 10. Every plan shows just the bookings that were made, each exactly once: in its booked wave, or as not confirmed if its service has no wave. A booking that can't be kept along with rules 1 and 2 is refused as bad input, or else is shown as not confirmed.
 
 ## Other rules
-- Estates of up to 10,000 services are in scope, and the time and memory that README.md gives are good enough. A larger one isn't refused.
+- The time and memory that README.md gives under "Limits" are good enough.
 - "Depends on" has its narrow reading. A group's wave depends on every service that it reaches. Its membership is in doubt only if a member is unanswered, or if it both reaches an unanswered agent and is reached by one, since those two may call each other unseen. So a group can be finished and still have no wave.
-- A single service is a group. It has a cycle only if it calls itself.
+- A group of one has a cycle only if its service calls itself.
 - A name's letters and digits are Unicode's categories L and Nd, so `²` is refused. Its accents are Mn and Mc, and have to follow a letter, a digit or another accent. An invisible character is refused whatever its category.
 - The warnings about case come after the plan and before the count of messages, and don't change the exit code. The names in one are in byte order, and the lines are in order of their first names. Folded names are compared in NFC, so `ǰ` and `J̌` are alike. There's no warning if the plan couldn't be written.
 - A refusal gives the first bad line's number and one character at fault, with its code. An invisible one is given by its code alone, and there's none for a missing name or callee, or a name that begins with `//`. That start is blamed before anything else in the name.

@@ -1,0 +1,3 @@
+web      -> login, payments
+payments -> fraud, ledger
+fraud    -> payments
