@@ -1,4 +1,3 @@
-import ./diagram { Diagram }
 import ./model { Booking, Early, Model, Small, SmallCall, diagram_of }
 import ./network { Faults }
 import ./reader

@@ -4,7 +4,7 @@ import ./diagram { Call, Diagram }
 import ./names { Name, parse_name, position }
 import ./refusal { Fault, Refusal }
 
-// A line that isn't blank, or just a comment.
+// A line that says something. Blank lines and comments are left out.
 data Line { number: Int, entry: Entry }
 
 type Entry =

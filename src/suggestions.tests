@@ -1,4 +1,3 @@
-import ./diagram { Diagram }
 import ./model { Model, SmallCall, diagram_of }
 import ./simulation { Scenario }
 

@@ -1,6 +1,5 @@
 // --book, and how a booking is shown or refused.
 import server/scenarios { run_command }
-import /test/reference { Bank }
 import ../main { refusal, with_tool }
 import ../model { Booking, Small, SmallCall }
 import ./bank { bank_plan_from, plan_without_fraud }

@@ -1,6 +1,5 @@
 // Lost messages, crashes, dead agents and too little patience.
 import server/scenarios { run_command, write_file }
-import /test/reference { Bank }
 import ../main { refusal, with_tool }
 import ../model { Small, SmallCall }
 import ../network { Faults }
